@@ -1,0 +1,27 @@
+# Notes
+
+## Open questions about the spec
+1. **Should a correction come back inside the band?** The spec says that there it "never grows past
+   the one last applied", and a zero command there applies none. Read literally, as it is here, that
+   leaves every later command uncorrected until the current leaves the band. So from rest, a command
+   that's too small to push the current out of the band gets no help. The same goes for a correction
+   that was cut short at full duty: it stays short until the current leaves the band.
+2. **What should a cycle write when the sensor gives no reading?** The spec is silent. Writing
+   nothing would leave the motor at its old duty, deaf to a command to stop. So the command is
+   written uncorrected, and the cycle then reports the fault.
+3. **What's the midpoint of an odd period?** There's no exact one. It's taken to be the tick below.
+
+## Rules that must always hold
+1. The timer never gets a compare value below zero or above its period.
+2. The assumed direction of the current changes only when the current leaves the band on the other
+   side.
+3. Inside the band, the correction never grows past the one last applied.
+4. A zero command with the current inside the band writes exactly the uncorrected midpoint.
+5. Outside the band, the dead time is made up in full and the way that the current flows, as far as
+   the period has room. No correction is ever larger than the dead time.
+6. Every cycle sends its command to the timer exactly once, and a device's fault is never hidden.
+7. Working out a correction never touches the heap, and never panics.
+
+## Other rules
+- "The one last applied" is what really reached the compare value, after it was limited to the period.
+- A duty is rounded to the nearest tick, and a tie goes toward the midpoint.
