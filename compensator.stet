@@ -1,0 +1,79 @@
+// Works out each cycle's compare value from the command and the measured current. It uses no ports.
+//
+// The bridge's output is positive for `compare` ticks of each period, and negative for the rest.
+// While both switches are off, the diodes put the output on the rail that opposes the current. So a
+// forward current loses one dead time from the positive part, and a reverse current adds one.
+
+import ./duty { Duty }
+
+pub data Settings {
+  period: u32,     // The PWM period, in timer ticks.
+  dead_time: u32,  // How long both switches are off at each edge, in timer ticks.
+  band: u32,       // A current of at most this many milliamps, either way, is inside the band.
+}
+
+// A period has two edges, and their dead times would take all of it. That's usually a dead time in
+// the wrong unit, and correcting for it would turn a zero command into full power.
+pub data DeadTimeTooLong { period: u32, dead_time: u32 }
+
+pub DeadTimeTooLong is Shown {
+  fn text(self) -> Text {
+    "a dead time of {@dead_time} ticks isn't less than half of a period of {@period} ticks"
+  }
+}
+
+// Positive when it flows the way that a positive duty drives it.
+pub type Milliamps = Int
+
+// The way that the current is assumed to flow. It's unknown until the current first leaves the
+// band.
+pub type Direction = unknown | forward | reverse
+
+pub type Compensator {
+  pub readonly settings: Settings,
+  pub readonly direction: Direction,
+  // The ticks that were last added to the compare value. It's negative if they were subtracted.
+  pub readonly correction: Int,
+}
+  claim @correction.abs() <= @settings.dead_time
+  claim if @correction > 0 { @direction is :forward }
+  claim if @correction < 0 { @direction is :reverse }
+
+pub fn Compensator.new(settings: Settings) -> Compensator fails DeadTimeTooLong {
+  claim fails == (2 * settings.dead_time >= settings.period)
+  claim if succeeds {
+    result.settings == settings and result.direction is :unknown and result.correction == 0
+  }
+
+  if 2 * Int(settings.dead_time) >= settings.period {
+    fail DeadTimeTooLong { period: settings.period, dead_time: settings.dead_time }
+  }
+
+  Compensator { settings, direction: :unknown, correction: 0 }
+}
+
+// Returns the compare value for a command, with no correction.
+pub fn Compensator.uncorrected(self, command: Duty) -> u32 {
+  duty.to_compare(command, @settings.period)
+}
+
+// Returns this cycle's corrected compare value, and remembers its correction as applied.
+pub fn Compensator.correct(edit self, command: Duty, current: Milliamps) -> u32 {
+  uncorrected = Int(@uncorrected(command))
+
+  var wanted = 0
+  if current > @settings.band {
+    @direction = :forward
+    wanted = @settings.dead_time
+  } else if current < -Int(@settings.band) {
+    @direction = :reverse
+    wanted = -Int(@settings.dead_time)
+  } else if command != 0 {
+    wanted = @correction
+  }
+
+  // Near full duty the period has no room for all of the correction, and only what fits is applied.
+  compare = (uncorrected + wanted).clamp(0, @settings.period)
+  @correction = compare - uncorrected
+  u32(compare)
+}

@@ -1,0 +1,71 @@
+const settings = Settings { period: 1000, dead_time: 20, band: 50 }
+
+// This is 100 ticks from the midpoint.
+const fifth: Duty = 200_000
+
+test "the dead time is added for a forward current, and subtracted for a reverse one" {
+  var compensator = Compensator(settings)
+  expect compensator.correct(fifth, 51) == 620
+  expect compensator.correct(fifth, -51) == 580
+  expect compensator.correct(-fifth, 51) == 420
+  expect compensator.correct(-fifth, -51) == 380
+}
+
+test "nothing is corrected until the current first leaves the band" {
+  var compensator = Compensator(settings)
+  expect compensator.correct(fifth, each(-50, 0, 50)) == 600
+  expect compensator.direction == :unknown
+}
+
+test "the last decision holds all the way across the band" {
+  var compensator = Compensator(settings)
+  expect [51, 50, 0, -50].map(current => compensator.correct(fifth, current)) == [620; 4]
+  expect compensator.direction == :forward
+  expect [-51, -50, 0, 50].map(current => compensator.correct(fifth, current)) == [580; 4]
+  expect compensator.direction == :reverse
+}
+
+test "a zero command is corrected outside the band, and gives the midpoint inside it" {
+  var compensator = Compensator(settings)
+  expect compensator.correct(0, 51) == 520
+  expect compensator.correct(0, 50) == 500
+  expect compensator.direction == :forward
+}
+
+test "after a zero command, the correction only comes back outside the band" {
+  var compensator = Compensator(settings)
+  expect compensator.correct(fifth, 51) == 620
+  expect compensator.correct(0, 10) == 500
+  expect compensator.correct(fifth, 10) == 600
+  expect compensator.correct(fifth, 51) == 620
+}
+
+test "a correction that was cut short doesn't grow inside the band" {
+  var compensator = Compensator(settings)
+  expect compensator.correct(990_000, 51) == 1000
+  expect compensator.correct(fifth, 10) == 605
+  expect compensator.correct(-990_000, -51) == 0
+  expect compensator.correct(fifth, 10) == 595
+}
+
+test "with no band, only a current of zero holds the decision" {
+  var compensator = Compensator(Settings { ..settings, band: 0 })
+  expect [1, 0, -1, 0].map(current => compensator.correct(fifth, current)) == [620, 620, 580, 580]
+}
+
+test "the largest numbers don't overflow" {
+  var compensator = Compensator(Settings { period: 0xffff_ffff, dead_time: 0x7fff_ffff, band: 0 })
+  expect compensator.correct(duty.full_duty, Int.max_value()) == 0xffff_ffff
+  expect compensator.correct(-duty.full_duty, Int.min_value()) == 0
+  expect compensator.correct(0, 1) == 0xffff_fffe
+}
+
+test "the dead time has to be less than half of the period" {
+  expect Compensator(Settings { ..settings, dead_time: each(0, 499) }) succeeds
+  expect Compensator(Settings {
+    ..settings,
+    dead_time: each(500, 0xffff_ffff),
+  }) fails DeadTimeTooLong { period: 1000, .. }
+
+  expect Compensator(Settings { period: 0, dead_time: 0, band: 0 }) fails DeadTimeTooLong { .. }
+}
