@@ -6,10 +6,13 @@
    leaves every later command uncorrected until the current leaves the band. So from rest, a command
    that's too small to push the current out of the band gets no help. The same goes for a correction
    that was cut short at full duty: it stays short until the current leaves the band.
-2. **What should a cycle write when the sensor gives no reading?** The spec is silent. Writing
+2. **Is the notch at a zero command wanted?** Inside the band, a zero command gets no correction
+   while its neighbors keep the held one. So with a forward correction held, a command just below
+   zero writes more than a zero command does. Both rules are the spec's, so both are kept.
+3. **What should a cycle write when the sensor gives no reading?** The spec is silent. Writing
    nothing would leave the motor at its old duty, deaf to a command to stop. So the command is
    written uncorrected, and the cycle then reports the fault.
-3. **What's the midpoint of an odd period?** There's no exact one. It's taken to be the tick below.
+4. **What's the midpoint of an odd period?** There's no exact one. It's taken to be the tick below.
 
 ## Rules that must always hold
 1. The timer never gets a compare value below zero or above its period.

@@ -54,11 +54,49 @@ pub fn Compensator.new(settings: Settings) -> Compensator fails DeadTimeTooLong 
 
 // Returns the compare value for a command, with no correction.
 pub fn Compensator.uncorrected(self, command: Duty) -> u32 {
+  claim never allocates
+  claim never frees
+
   duty.to_compare(command, @settings.period)
 }
 
 // Returns this cycle's corrected compare value, and remembers its correction as applied.
 pub fn Compensator.correct(edit self, command: Duty, current: Milliamps) -> u32 {
+  spec band = (old @settings).band
+  spec plain = duty.to_compare(command, (old @settings).period)
+
+  claim never allocates
+  claim never frees
+  claim @settings == old @settings
+  claim @correction == result - plain
+
+  claim 0 <= result <= @settings.period
+
+  // The direction changes only when the current is beyond the band on the other side.
+  claim if @direction != old @direction {
+    (@direction is :forward and current > band) or (@direction is :reverse and current < -band)
+  }
+
+  // Outside the band, all of the dead time is made up that the period has room for.
+  claim if current > band {
+    @direction is :forward and result == min(plain + @settings.dead_time, @settings.period)
+  }
+
+  claim if current < -band {
+    @direction is :reverse and result == max(plain - @settings.dead_time, 0)
+  }
+
+  // Inside it, the correction is held, and never grows or changes sides.
+  claim if -band <= current <= band {
+    min(old @correction, 0) <= @correction <= max(old @correction, 0)
+  }
+
+  claim if -band <= current <= band and command != 0 {
+    result == (plain + old @correction).clamp(0, @settings.period)
+  }
+
+  claim if -band <= current <= band and command == 0 { result == @settings.period / 2 }
+
   uncorrected = Int(@uncorrected(command))
 
   var wanted = 0

@@ -32,6 +32,12 @@ test "a zero command is corrected outside the band, and gives the midpoint insid
   expect compensator.direction == :forward
 }
 
+test "inside the band, the smallest command either way keeps the correction" {
+  var compensator = Compensator(settings)
+  expect compensator.correct(0, 51) == 520
+  expect compensator.correct(each(-1, 1), 10) == 520
+}
+
 test "after a zero command, the correction only comes back outside the band" {
   var compensator = Compensator(settings)
   expect compensator.correct(fifth, 51) == 620
