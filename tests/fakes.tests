@@ -1,0 +1,36 @@
+import hbridge { CurrentSensor, PwmTimer }
+
+with hbridge
+
+test "the fake timer records each device's writes in order" {
+  expect PwmTimer.write_compare("/dev/pwm0", 7) == :done
+  expect PwmTimer.write_compare("/dev/pwm1", 8) == :done
+  expect PwmTimer.write_compare("/dev/pwm0", 9) == :done
+  expect PwmTimer.written("/dev/pwm0") == [7, 9]
+  expect PwmTimer.written("/dev/pwm1") == [8]
+  expect PwmTimer.written("/dev/pwm2") == []
+}
+
+test "a broken timer refuses writes until it's mended" {
+  PwmTimer.set_broken("/dev/pwm0", true)
+  expect PwmTimer.write_compare("/dev/pwm0", 7) == :failed
+  expect PwmTimer.write_compare("/dev/pwm1", 8) == :done
+  PwmTimer.set_broken("/dev/pwm0", false)
+  expect PwmTimer.write_compare("/dev/pwm0", 9) == :done
+  expect PwmTimer.written("/dev/pwm0") == [9]
+}
+
+test "the fake sensor plays each device's script in order" {
+  CurrentSensor.script("/dev/adc0", [1, -2])
+  CurrentSensor.script_failure("/dev/adc0")
+  CurrentSensor.script("/dev/adc0", [3])
+  CurrentSensor.script("/dev/adc1", [4])
+  expect CurrentSensor.unread("/dev/adc0") == 4
+
+  expect CurrentSensor.read_current("/dev/adc0") == :milliamps(1)
+  expect CurrentSensor.read_current("/dev/adc1") == :milliamps(4)
+  expect CurrentSensor.read_current("/dev/adc0") == :milliamps(-2)
+  expect CurrentSensor.read_current("/dev/adc0") == :failed
+  expect CurrentSensor.read_current("/dev/adc0") == :milliamps(3)
+  expect CurrentSensor.unread("/dev/adc0") == 0
+}
