@@ -115,3 +115,13 @@ pub fn Compensator.correct(edit self, command: Duty, current: Milliamps) -> u32 
   @correction = compare - uncorrected
   u32(compare)
 }
+
+// Records that the last correction wasn't applied, or may not have been. No correction is then held
+// inside the band, since any other could be more than the timer really got.
+pub fn Compensator.drop_correction(edit self) {
+  claim never allocates
+  claim never frees
+  claim @correction == 0 and @direction == old @direction and @settings == old @settings
+
+  @correction = 0
+}

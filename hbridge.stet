@@ -26,3 +26,70 @@ pub port PwmTimer {
 pub port CurrentSensor {
   read_current(device: Path) within forever -> milliamps(Milliamps) | failed
 }
+
+// Why a device didn't answer. The last three come from a wait that was interrupted, or that broke.
+pub type Cause = failed | timed_out | canceled | malformed
+
+// After a sensor fault, the command has been written uncorrected. After a timer fault, the timer
+// may still have its earlier value. If both devices fail, the timer's fault is the one that's
+// reported.
+pub type Fault = sensor(Cause) | timer(Cause)
+
+pub Fault is Shown {
+  fn text(self) -> Text {
+    match self {
+      :sensor(cause) => "couldn't read the motor's current ({cause}), so the duty is uncorrected"
+      :timer(cause) => "couldn't write the timer's compare value ({cause})"
+    }
+  }
+}
+
+// Drives one motor. It's unique because a copy wouldn't know what the original had since applied.
+pub unique type Driver {
+  pub readonly timer: Path,
+  pub readonly sensor: Path,
+  pub readonly compensator: Compensator,
+}
+
+// Doesn't touch the devices. The timer has to be running with the period and dead time given here.
+pub fn Driver.new(take timer: Path, take sensor: Path, settings: Settings) -> Driver
+    fails DeadTimeTooLong {
+  Driver { timer, sensor, compensator: Compensator(settings) }
+}
+
+// Runs one control cycle: reads the current, and writes and returns the corrected compare value.
+pub fn Driver.step(edit self, command: Duty) -> u32 fails Fault uses CurrentSensor, PwmTimer {
+  current = read_current(@sensor) catch fault {
+    // The command still goes out, or a dead sensor would leave the motor deaf to a command to stop.
+    @compensator.drop_correction()
+    @write(@compensator.uncorrected(command))
+    fail fault
+  }
+
+  compare = @compensator.correct(command, current)
+  @write(compare)
+  compare
+}
+
+fn read_current(sensor: Path) -> Milliamps fails Fault {
+  match CurrentSensor.read_current(sensor) {
+    :milliamps(current) => current
+    :failed => fail :sensor(:failed)
+    :timed_out => fail :sensor(:timed_out)
+    :canceled => fail :sensor(:canceled)
+    :malformed => fail :sensor(:malformed)
+  }
+}
+
+fn Driver.write(edit self, compare: u32) fails Fault {
+  cause: Cause = match PwmTimer.write_compare(@timer, compare) {
+    :done => return
+    :failed => :failed
+    :timed_out => :timed_out
+    :canceled => :canceled
+    :malformed => :malformed
+  }
+
+  @compensator.drop_correction()
+  fail :timer(cause)
+}
