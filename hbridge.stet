@@ -54,11 +54,71 @@ pub unique type Driver {
 // Doesn't touch the devices. The timer has to be running with the period and dead time given here.
 pub fn Driver.new(take timer: Path, take sensor: Path, settings: Settings) -> Driver
     fails DeadTimeTooLong {
+  claim fails == (2 * settings.dead_time >= settings.period)
+  claim if succeeds {
+    result.timer == old timer
+      and result.sensor == old sensor
+      and result.compensator.settings == settings
+      and result.compensator.direction is :unknown
+  }
+
   Driver { timer, sensor, compensator: Compensator(settings) }
 }
 
 // Runs one control cycle: reads the current, and writes and returns the corrected compare value.
 pub fn Driver.step(edit self, command: Duty) -> u32 fails Fault uses CurrentSensor, PwmTimer {
+  spec start = old @compensator
+  spec period = start.settings.period
+  spec band = start.settings.band
+  spec dead_time = start.settings.dead_time
+  spec plain = duty.to_compare(command, period)
+
+  claim @timer == old @timer and @sensor == old @sensor and @compensator.settings == start.settings
+
+  // A cycle reads its own sensor once, and then writes its own timer once, whatever fails.
+  claim CurrentSensor.read_current.calls.size == 1 and PwmTimer.write_compare.calls.size == 1
+  claim before CurrentSensor.read_current(device) { device == old @sensor }
+  claim before PwmTimer.write_compare(device, _) {
+    device == old @timer and CurrentSensor.read_current called
+  }
+
+  // These are about what the timer is sent, so they hold even if the write then fails.
+  claim before PwmTimer.write_compare(_, compare) {
+    0 <= compare <= period and plain - dead_time <= compare <= plain + dead_time
+  }
+
+  claim before PwmTimer.write_compare(_, compare) {
+    every CurrentSensor.read_current(_) returned reading {
+      match reading {
+        :milliamps(current) if current > band => compare == min(plain + dead_time, period)
+        :milliamps(current) if current < -band => compare == max(plain - dead_time, 0)
+        :milliamps(_) if command == 0 => compare == period / 2
+        :milliamps(_) => compare == (plain + start.correction).clamp(0, period)
+        else => compare == plain
+      }
+    }
+  }
+
+  claim every CurrentSensor.read_current(_) returned reading {
+    @compensator.direction == match reading {
+      :milliamps(current) if current > band => Direction.forward
+      :milliamps(current) if current < -band => Direction.reverse
+      else => start.direction
+    }
+  }
+
+  // The next cycle can only hold a correction that the timer has accepted.
+  claim if succeeds {
+    PwmTimer.write_compare(_, result) returned :done and @compensator.correction == result - plain
+  } else {
+    @compensator.correction == 0
+  }
+
+  // A fault is reported exactly when a device didn't answer.
+  claim (fails :timer(_)) == (not PwmTimer.write_compare returned :done)
+  claim succeeds
+    == (CurrentSensor.read_current returned :milliamps(_) and PwmTimer.write_compare returned :done)
+
   current = read_current(@sensor) catch fault {
     // The command still goes out, or a dead sensor would leave the motor deaf to a command to stop.
     @compensator.drop_correction()
