@@ -121,14 +121,27 @@ pub fn Driver.step(edit self, command: Duty) -> u32 fails Fault uses CurrentSens
 
   current = read_current(@sensor) catch fault {
     // The command still goes out, or a dead sensor would leave the motor deaf to a command to stop.
-    @compensator.drop_correction()
-    @write(@compensator.uncorrected(command))
+    @write_uncorrected(command)
     fail fault
   }
 
   compare = @compensator.correct(command, current)
   @write(compare)
   compare
+}
+
+// Writes the uncorrected midpoint, without waiting for the sensor. A timer keeps its last value, so
+// call this before the program ends.
+pub fn Driver.stop(edit self) fails Fault uses PwmTimer {
+  claim PwmTimer.write_compare.calls.size == 1
+  claim before PwmTimer.write_compare(device, compare) {
+    device == old @timer and compare == (old @compensator).settings.period / 2
+  }
+
+  claim succeeds == (PwmTimer.write_compare returned :done)
+  claim @compensator.correction == 0 and @compensator.direction == old @compensator.direction
+
+  @write_uncorrected(0)
 }
 
 fn read_current(sensor: Path) -> Milliamps fails Fault {
@@ -139,6 +152,11 @@ fn read_current(sensor: Path) -> Milliamps fails Fault {
     :canceled => fail :sensor(:canceled)
     :malformed => fail :sensor(:malformed)
   }
+}
+
+fn Driver.write_uncorrected(edit self, command: Duty) fails Fault {
+  @compensator.drop_correction()
+  @write(@compensator.uncorrected(command))
 }
 
 fn Driver.write(edit self, compare: u32) fails Fault {

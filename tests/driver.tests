@@ -76,6 +76,20 @@ test "a fault keeps the cause of an interrupted wait" {
   expect driver.step(0) fails :timer(:malformed)
 }
 
+test "stopping writes the midpoint without a reading, and leaves no correction to hold" {
+  var driver = Driver(timer, sensor, settings)
+  CurrentSensor.script(sensor, [300, 10])
+
+  _ = driver.step(fifth)
+  driver.stop()
+  expect CurrentSensor.unread(sensor) == 1
+  _ = driver.step(fifth)
+  expect PwmTimer.written(timer) == [620, 500, 600]
+
+  PwmTimer.set_broken(timer, true)
+  expect driver.stop() fails :timer(:failed)
+}
+
 test "failures read as sentences" {
   expect "{hbridge.Fault.timer(:timed_out)}"
     == "couldn't write the timer's compare value (timed_out)"
