@@ -1,0 +1,63 @@
+// Drives a simulated motor with small commands, and prints the voltage that it really gets, without
+// the correction and with it.
+
+import hbridge { CurrentSensor, Driver, Duty, PwmTimer, Settings }
+
+const board = Settings { period: 1000, dead_time: 20, band: 25 }
+const supply_volts = 12.0
+const winding_ohms = 2.0
+
+// Below this current, the ripple crosses zero in each period and the dead time's effect fades.
+const ripple_amps = 0.02
+
+// A bridge and a motor whose shaft is held still. Each write runs it for one cycle.
+type Bench { volts: F64 = 0.0, amps: F64 = 0.0 }
+
+Bench is PwmTimer {
+  fn write_compare(edit self, _device: Path, compare: u32) -> PwmTimer.write_compare {
+    lost_ticks = F64(board.dead_time) * (@amps / ripple_amps).clamp(-1.0, 1.0)
+    @volts = supply_volts * (2.0 * (F64(compare) - lost_ticks) / F64(board.period) - 1.0)
+
+    // The winding's inductance lets the current move only part of the way in a cycle.
+    @amps += 0.05 * (@volts / winding_ohms - @amps)
+    :done
+  }
+}
+
+Bench is CurrentSensor {
+  fn read_current(self, _device: Path) -> CurrentSensor.read_current {
+    :milliamps((@amps * 1000.0).round().to_int() else return :failed)
+  }
+}
+
+// Holds each command until the current has settled, and returns the voltage at the end.
+fn settled_volts(settings: Settings, commands: [Duty]) -> F64 {
+  var bench = Bench {}, driver = Driver("/dev/pwm0", "/dev/adc0", settings)
+  with PwmTimer, CurrentSensor = edit bench {
+    for command in commands {
+      for _ in 0..200 { _ = driver.step(command) }
+    }
+  }
+
+  bench.volts
+}
+
+fn column(volts: F64) -> Text { "{volts.to_fixed(2)} V".pad_start(13) }
+
+fn main() {
+  // A driver that's told of no dead time corrects nothing.
+  uncorrected = Settings { ..board, dead_time: 0 }
+
+  Console.print("                              corrected,   corrected,")
+  Console.print("       wanted  uncorrected      slowing    from rest")
+  for percent in [10, 5, 3, 1, 0, -1, -3, -5, -10] {
+    command = Duty(percent * hbridge.full_duty / 100)
+    fast = Duty(if percent < 0 { -hbridge.full_duty } else { hbridge.full_duty })
+    Console.print(
+      column(supply_volts * F64(percent) / 100.0)
+        + column(settled_volts(uncorrected, [fast, command]))
+        + column(settled_volts(board, [fast, command]))
+        + column(settled_volts(board, [command]))
+    )
+  }
+}
