@@ -28,3 +28,5 @@
 ## Other rules
 - "The one last applied" is what really reached the compare value, after it was limited to the period.
 - A duty is rounded to the nearest tick, and a tie goes toward the midpoint.
+- If both devices fail in one cycle, the timer's fault is the one that's reported.
+- A reading decides the direction even if that cycle's write fails. A failed read leaves it alone.
