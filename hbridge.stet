@@ -133,6 +133,9 @@ pub fn Driver.step(edit self, command: Duty) -> u32 fails Fault uses CurrentSens
 // Writes the uncorrected midpoint, without waiting for the sensor. A timer keeps its last value, so
 // call this before the program ends.
 pub fn Driver.stop(edit self) fails Fault uses PwmTimer {
+  claim @timer == old @timer and @sensor == old @sensor
+  claim @compensator.settings == old @compensator.settings
+
   claim PwmTimer.write_compare.calls.size == 1
   claim before PwmTimer.write_compare(device, compare) {
     device == old @timer and compare == (old @compensator).settings.period / 2
