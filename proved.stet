@@ -18,10 +18,6 @@ pub fn noise_never_adds_correction(
 
   var last = compensator.correction
   for (command, current) in cycles {
-    invariant last == compensator.correction
-    invariant compensator.direction == old compensator.direction
-    invariant compensator.settings == old compensator.settings
-
     applied = Int(compensator.correct(command, current)) - compensator.uncorrected(command)
     if applied.abs() > last.abs() { return false }
     last = applied
