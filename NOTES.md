@@ -23,7 +23,7 @@
 5. Outside the band, the dead time is made up in full and the way that the current flows, as far as
    the period has room. No correction is ever larger than the dead time.
 6. Every cycle sends its command to the timer exactly once, and a device's fault is never hidden.
-7. Working out a correction never touches the heap, and never panics.
+7. The package's own code in a step or a stop never touches the heap, and never panics.
 
 ## Other rules
 - "The one last applied" is what really reached the compare value, after it was limited to the period.

@@ -18,6 +18,8 @@ pub type Compensator = compensator.Compensator
 // The operations of these ports may wait, so that a provider can use a device file. They have no
 // `reads` or `writes` verbs, because a package that calls such an operation can only be added as
 // trusted. It's the user's provider that opens the path, under the program's own limits.
+//
+// Waiting rules out `claim never allocates` on the driver, so test/heap.sh checks that instead.
 pub port PwmTimer {
   // Sets how many ticks of each period the bridge's output is positive for.
   write_compare(device: Path, compare: u32) within forever -> done | failed

@@ -1,0 +1,52 @@
+// Measures what the driver allocates, with the ports as they ship. test/heap.sh covers every path,
+// and frees too, but on ports that don't wait.
+//
+// The test runner allocates to follow a port's call, so each test compares with the bare calls.
+
+import hbridge { CurrentSensor, Driver, Duty, PwmTimer, Settings }
+import sim
+
+const settings = Settings { period: 1000, dead_time: 20, band: 50 }
+
+fn each_reading() -> CurrentSensor.read_current {
+  each(:milliamps(each(300, 0, -300)), :failed, :timed_out, :canceled, :malformed)
+}
+
+fn each_answer() -> PwmTimer.write_compare {
+  each(:done, :failed, :timed_out, :canceled, :malformed)
+}
+
+test "a step allocates nothing beyond its two port calls" {
+  var driver = Driver("/dev/pwm0", "/dev/adc0", settings)
+  command: Duty = each(-hbridge.full_duty, 0, 200_000)
+  reading = each_reading()
+  answer = each_answer()
+  for _ in 0..2 {
+    CurrentSensor.read_current.answer_next(reading)
+    PwmTimer.write_compare.answer_next(answer)
+  }
+
+  bare = sim.bytes_allocated(() => {
+    _ = CurrentSensor.read_current(driver.sensor)
+    _ = PwmTimer.write_compare(driver.timer, 0)
+  })
+
+  stepping = sim.bytes_allocated(() => {
+    _ = driver.step(command) catch _ {}
+  })
+
+  expect stepping == bare
+}
+
+test "a stop allocates nothing beyond its port call" {
+  var driver = Driver("/dev/pwm0", "/dev/adc0", settings)
+  answer = each_answer()
+  for _ in 0..2 { PwmTimer.write_compare.answer_next(answer) }
+
+  bare = sim.bytes_allocated(() => { _ = PwmTimer.write_compare(driver.timer, 0) })
+  stopping = sim.bytes_allocated(() => {
+    driver.stop() catch _ {}
+  })
+
+  expect stopping == bare
+}
