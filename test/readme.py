@@ -1,0 +1,41 @@
+#!/usr/bin/env python3
+"""Builds, tests and runs README.md's two examples, in a program that adds the package."""
+
+import re
+
+from user_program import README, expect, from_readme, new_program
+
+examples = re.findall(r"^```stet\n(.*?)^```$", README, re.MULTILINE | re.DOTALL)
+expect(len(examples) == 2, f"README.md has {len(examples)} examples, and this script tries two")
+main, tests = examples
+devices = from_readme(r"`may edit (\S+)`")
+
+with new_program() as program:
+    # The examples are used exactly as they're printed, and the package is granted nothing.
+    manifest = (program.folder / "package.stet").read_text()
+    manifest = manifest.replace("may run nothing", f"may edit {devices}")
+    program.write("package.stet", manifest)
+    program.write("src/main.stet", main)
+    program.write("src/main.tests", tests)
+    program.run("stet", "prove")
+    report = program.run("stet", "test")
+    expect(re.search(r"\b1 test passed", report), f"{report}the example's test wasn't run")
+    program.run("stet", "build")
+
+    # To run it, plain files stand in for the devices.
+    (program.folder / "motor").mkdir()
+    timer, sensor = program.folder / "motor/compare", program.folder / "motor/current"
+    program.write("package.stet", manifest.replace(devices, "motor"))
+    main = main.replace(devices, "motor")
+    program.write("src/main.stet", main)
+    program.run("stet", "build")
+
+    sensor.write_text("80\n")
+    program.run("tmp/main")
+    expect(timer.read_text() == "500\n", "the motor wasn't stopped at the end")
+
+    timer.unlink()
+    sensor.write_text("not a number\n")
+    report = program.run("tmp/main", code=1)
+    expect("couldn't read the motor's current" in report, f"{report}the fault wasn't reported")
+    expect(timer.read_text() == "500\n", "the motor wasn't stopped after a fault")

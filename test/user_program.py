@@ -1,0 +1,49 @@
+"""Makes a program that adds this package, for the scripts beside this file."""
+
+import contextlib
+import pathlib
+import re
+import subprocess
+import sys
+import tempfile
+
+PACKAGE = pathlib.Path(__file__).resolve().parent.parent
+README = (PACKAGE / "README.md").read_text()
+
+
+def expect(condition, problem):
+    if not condition:
+        sys.exit(problem)
+
+
+def from_readme(pattern):
+    found = re.findall(pattern, README, re.MULTILINE)
+    expect(len(found) == 1, f"README.md has {len(found)} matches for {pattern}, and not one")
+    return found[0]
+
+
+class Program:
+    def __init__(self, folder):
+        self.folder = folder
+
+    def write(self, name, text):
+        (self.folder / name).write_text(text)
+
+    def run(self, *command, code=0):
+        """Returns what the command printed. It has to exit with that code."""
+        done = subprocess.run(command, cwd=self.folder, capture_output=True, text=True, timeout=300)
+        printed = done.stdout + done.stderr
+        expect(done.returncode == code, f"{printed}{command} gave {done.returncode}, not {code}")
+        return printed
+
+
+@contextlib.contextmanager
+def new_program():
+    """Yields an empty program that has added the package, by the command in README.md."""
+    with tempfile.TemporaryDirectory() as name:
+        work = pathlib.Path(name)
+        (work / "hbridge").symlink_to(PACKAGE)
+        Program(work).run("stet", "new", "app", "tool", "empty")
+        program = Program(work / "app")
+        program.run(*from_readme(r"^    (stet add .*)$").split())
+        yield program
