@@ -2,6 +2,9 @@
 """Builds, tests and runs README.md's two examples, in a program that adds the package."""
 
 import re
+import signal
+import subprocess
+import time
 
 from user_program import README, expect, from_readme, new_program
 
@@ -9,6 +12,25 @@ examples = re.findall(r"^```stet\n(.*?)^```$", README, re.MULTILINE | re.DOTALL)
 expect(len(examples) == 2, f"README.md has {len(examples)} examples, and this script tries two")
 main, tests = examples
 devices = from_readme(r"`may edit (\S+)`")
+
+
+def signal_while_running(program, timer, number):
+    """Starts the program, signals it once it's correcting, and returns its code and errors."""
+    timer.write_text("")
+    # If this script was started with the signal ignored, the program would ignore it too.
+    signal.signal(number, signal.SIG_DFL)
+    with subprocess.Popen(["tmp/main"], cwd=program.folder, stderr=subprocess.PIPE) as process:
+        try:
+            deadline = time.monotonic() + 60
+            while timer.read_text() != "535\n":
+                expect(time.monotonic() < deadline, "the corrected value was never written")
+                time.sleep(0.01)
+            process.send_signal(number)
+            _, errors = process.communicate(timeout=60)
+            return process.returncode, errors
+        finally:
+            process.kill()
+
 
 with new_program() as program:
     # The examples are used exactly as they're printed, and the package is granted nothing.
@@ -39,3 +61,14 @@ with new_program() as program:
     report = program.run("tmp/main", code=1)
     expect("couldn't read the motor's current" in report, f"{report}the fault wasn't reported")
     expect(timer.read_text() == "500\n", "the motor wasn't stopped after a fault")
+
+    # With more cycles, it can't end by itself before a signal arrives.
+    cycles = from_readme(r"creep\(edit driver, 1000\)")
+    program.write("src/main.stet", main.replace(cycles, "creep(edit driver, 200_000)"))
+    program.run("stet", "build")
+    sensor.write_text("80\n")
+    for number in [signal.SIGINT, signal.SIGTERM, signal.SIGHUP]:
+        code, errors = signal_while_running(program, timer, number)
+        expect(timer.read_text() == "500\n", f"{number.name} left the motor running")
+        expect(code == -number, f"the program ended with {code} after {number.name}")
+        expect(not errors, f"{number.name} was reported as a fault: {errors}")
