@@ -38,6 +38,12 @@ pub type Compensator {
   claim @correction.abs() <= @settings.dead_time
   claim if @correction > 0 { @direction is :forward }
   claim if @correction < 0 { @direction is :reverse }
+  claim every method { @settings == old @settings }
+
+  // Without a reading, nothing may turn the direction or add to the correction.
+  claim every method except [correct] {
+    @direction == old @direction and @correction.abs() <= (old @correction).abs()
+  }
 
 pub fn Compensator.new(settings: Settings) -> Compensator fails DeadTimeTooLong {
   claim fails == (2 * settings.dead_time >= settings.period)

@@ -29,6 +29,9 @@ pub port CurrentSensor {
   read_current(device: Path) within forever -> milliamps(Milliamps) | failed
 }
 
+// Only this method writes to a timer, and its callers prove that the value is within the period.
+claim never uses PwmTimer except [Driver.write]
+
 // Why a device didn't answer. The last three come from a wait that was interrupted, or that broke.
 pub type Cause = failed | timed_out | canceled | malformed
 
@@ -52,6 +55,17 @@ pub unique type Driver {
   pub readonly sensor: Path,
   pub readonly compensator: Compensator,
 }
+  claim every method {
+    @timer == old @timer
+      and @sensor == old @sensor
+      and @compensator.settings == old @compensator.settings
+  }
+
+  // Only a step has a reading, so nothing else may turn the direction or add to the correction.
+  claim every method except [step] {
+    @compensator.direction == old @compensator.direction
+      and @compensator.correction.abs() <= (old @compensator).correction.abs()
+  }
 
 // Doesn't touch the devices. The timer has to be running with the period and dead time given here.
 pub fn Driver.new(take timer: Path, take sensor: Path, settings: Settings) -> Driver
@@ -165,6 +179,9 @@ fn Driver.write_uncorrected(edit self, command: Duty) fails Fault {
 }
 
 fn Driver.write(edit self, compare: u32) fails Fault {
+  proved require compare <= @compensator.settings.period
+  claim before PwmTimer.write_compare(device, sent) { device == old @timer and sent == compare }
+
   cause: Cause = match PwmTimer.write_compare(@timer, compare) {
     :done => return
     :failed => :failed
