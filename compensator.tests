@@ -75,3 +75,10 @@ test "the dead time has to be less than half of the period" {
 
   expect Compensator(Settings { period: 0, dead_time: 0, band: 0 }) fails DeadTimeTooLong { .. }
 }
+
+test "a refusal holds the settings that were refused" {
+  expect Compensator(Settings { ..settings, dead_time: 700 }) fails DeadTimeTooLong {
+    period: 1000,
+    dead_time: 700,
+  }
+}

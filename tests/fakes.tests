@@ -20,6 +20,19 @@ test "a broken timer refuses writes until it's mended" {
   expect PwmTimer.written("/dev/pwm0") == [9]
 }
 
+test "mending one timer leaves another broken" {
+  PwmTimer.set_broken("/dev/pwm0", true)
+  PwmTimer.set_broken("/dev/pwm1", true)
+  PwmTimer.set_broken("/dev/pwm0", false)
+  expect PwmTimer.write_compare("/dev/pwm0", 7) == :done
+  expect PwmTimer.write_compare("/dev/pwm1", 8) == :failed
+}
+
+test "a sensor that was never scripted has nothing unread" {
+  CurrentSensor.script("/dev/adc0", [1])
+  expect CurrentSensor.unread("/dev/adc1") == 0
+}
+
 test "the fake sensor plays each device's script in order" {
   CurrentSensor.script("/dev/adc0", [1, -2])
   CurrentSensor.script_failure("/dev/adc0")
