@@ -1,6 +1,6 @@
 // Runs the driver under real deadlines and cancels, which refuse every later wait in their task.
 
-import hbridge { CurrentSensor, Driver, PwmTimer, Settings }
+import hbridge { Compensator, CurrentSensor, Driver, Duty, PwmTimer, Settings }
 import tasks
 
 with hbridge
@@ -27,4 +27,56 @@ test "a zero command reaches the timer when a hung sensor uses up the step's dea
   }
 
   expect PwmTimer.written(timer) == [1000, 500]
+}
+
+// Tasks are interrupted after 5 ms, so a delay ends either well before that or well after.
+table Delay | length: Duration {
+  short     | 1ms
+  long      | 9ms
+  endless   | 1h
+}
+
+type Interruption = deadline | cancel
+
+fn interrupt(interruption: Interruption, work: fn()) {
+  match interruption {
+    :deadline => tasks.limit_waits(5ms, work)
+    :cancel => { _ = tasks.race(work, () => tasks.sleep(5ms)) }
+  }
+}
+
+test "a step gets its command to a working timer, unless it's canceled" (
+  cycles: [(Duty, Delay, Interruption)],
+) {
+  var driver = Driver(timer, sensor, settings), expected = List<u32>()
+  for (command, delay, interruption) in cycles {
+    var compensator = Compensator(settings)
+    with CurrentSensor = SlowSensor { delay: delay.length } {
+      interrupt(interruption, () => {
+        if delay is :short {
+          expect driver.step(command) succeeds
+          expected.push(compensator.correct(command, 300))
+        } else if interruption is :deadline {
+          expect driver.step(command) fails :sensor(:timed_out)
+          expected.push(compensator.uncorrected(command))
+        } else {
+          // Whoever canceled it may have stopped the motor, and a write would start it again.
+          expect driver.step(command) fails :timer(:canceled)
+        }
+      })
+    }
+
+    expect PwmTimer.written(timer) == expected
+  }
+}
+
+test "a stop gets to a working timer, however its task was interrupted" {
+  var driver = Driver(timer, sensor, settings)
+  delay = each(Delay.all)
+  interrupt(each(Interruption.all), () => {
+    _ = tasks.sleep(delay.length)
+    expect driver.stop() succeeds
+  })
+
+  expect PwmTimer.written(timer) == [500]
 }
