@@ -22,7 +22,8 @@
 4. A zero command with the current inside the band writes exactly the uncorrected midpoint.
 5. Outside the band, the dead time is made up in full and the way that the current flows, as far as
    the period has room. No correction is ever larger than the dead time.
-6. Every cycle sends its command to the timer exactly once, and a device's fault is never hidden.
+6. Every cycle sends its command to the timer exactly once, even if the sensor used up its deadline,
+   and a device's fault is never hidden. A canceled task can stop the motor, but can't drive it.
 7. The package's own code in a step or a stop never touches the heap, and never panics.
 
 ## Other rules

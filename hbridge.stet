@@ -26,6 +26,8 @@ pub port PwmTimer {
 }
 
 pub port CurrentSensor {
+  // A provider returns `:canceled` if its task was interrupted. If a deadline did that, the driver
+  // gets `:timed_out`, which is how it knows to write past the deadline.
   read_current(device: Path) within forever -> milliamps(Milliamps) | failed
 }
 
@@ -137,7 +139,14 @@ pub fn Driver.step(edit self, command: Duty) -> u32 fails Fault uses CurrentSens
 
   current = read_current(@sensor) catch fault {
     // The command still goes out, or a dead sensor would leave the motor deaf to a command to stop.
-    @write_uncorrected(command)
+    // If the read used up the caller's deadline, only a cleanup can still write. A cancel is left
+    // to refuse the write, since whoever canceled may have stopped the motor already.
+    if fault is :sensor(:timed_out) {
+      as_cleanup(() => @write_uncorrected(command))
+    } else {
+      @write_uncorrected(command)
+    }
+
     fail fault
   }
 
@@ -147,7 +156,7 @@ pub fn Driver.step(edit self, command: Duty) -> u32 fails Fault uses CurrentSens
 }
 
 // Writes the uncorrected midpoint, without waiting for the sensor. A timer keeps its last value, so
-// call this before the program ends.
+// call this before the program ends. It works until 5 s after a cancel or a deadline.
 pub fn Driver.stop(edit self) fails Fault uses PwmTimer {
   claim @timer == old @timer and @sensor == old @sensor
   claim @compensator.settings == old @compensator.settings
@@ -160,7 +169,7 @@ pub fn Driver.stop(edit self) fails Fault uses PwmTimer {
   claim succeeds == (PwmTimer.write_compare returned :done)
   claim @compensator.correction == 0 and @compensator.direction == old @compensator.direction
 
-  @write_uncorrected(0)
+  as_cleanup(() => @write_uncorrected(0))
 }
 
 fn read_current(sensor: Path) -> Milliamps fails Fault {

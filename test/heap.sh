@@ -3,14 +3,15 @@
 #
 # They can't carry those claims themselves, because the compiler refuses them for any call that may
 # wait, and the ports have to wait so that a provider can use a device file. So this checks a copy
-# of the package whose ports give the same answers without waiting. Nothing else in it is changed.
+# of the package whose ports give the same answers without waiting. With no wait to protect,
+# the copy also makes each `as_cleanup` a plain call. Nothing else in it is changed.
 set -eu
 
 work=$(mktemp -d)
 trap 'rm -rf "$work"' EXIT
 cp ./*.stet "$work"
-sed -E 's/ within forever -> (.*)$/ -> \1 | timed_out | canceled | malformed/' hbridge.stet \
-  > "$work/hbridge.stet"
+sed -E -e 's/ within forever -> (.*)$/ -> \1 | timed_out | canceled | malformed/' \
+  -e 's/as_cleanup\(\(\) => (.*)\)$/\1/' hbridge.stet > "$work/hbridge.stet"
 cd "$work"
 mkdir program
 

@@ -1,6 +1,7 @@
 #!/usr/bin/env python3
 """Builds, tests and runs README.md's two examples, in a program that adds the package."""
 
+import os
 import re
 import signal
 import subprocess
@@ -61,6 +62,18 @@ with new_program() as program:
     report = program.run("tmp/main", code=1)
     expect("couldn't read the motor's current" in report, f"{report}the fault wasn't reported")
     expect(timer.read_text() == "500\n", "the motor wasn't stopped after a fault")
+
+    # The README's time limit gets the command past a sensor that hangs, as an empty pipe does.
+    # That rests on the example's provider, and a test in Stet would hide a wrong answer from it.
+    limited = from_readme(r"`(tasks.limit_waits.*?)`").replace("command", "30_000")
+    step = from_readme(r"driver.step\(30_000\)")
+    program.write("src/main.stet", main.replace(step, limited.replace("5ms", "1s")))
+    program.run("stet", "build")
+    sensor.unlink()
+    os.mkfifo(sensor)
+    report = program.run("tmp/main", code=1)
+    expect("(timed_out), so the duty is uncorrected" in report, f"{report}the write was refused")
+    sensor.unlink()
 
     # With more cycles, it can't end by itself before a signal arrives.
     cycles = from_readme(r"creep\(edit driver, 1000\)")

@@ -115,17 +115,17 @@ test "two motors in separate tasks keep their own decisions" {
   expect PwmTimer.written("/dev/pwm1") == [580, 580, 620]
 }
 
-test "a canceled task is told that its stop wasn't written, and can write it as a cleanup" {
+test "a canceled task can stop the motor, by itself or in a cleanup" {
   _ = tasks.race(
     () => { _ = tasks.sleep(1ms) },
     () => {
       var driver = Driver(timer, sensor, settings)
       expect tasks.sleep(1h) == :canceled
-      expect driver.stop() fails :timer(:canceled)
-      expect PwmTimer.written(timer) == []
+      driver.stop()
+      expect PwmTimer.written(timer) == [500]
       as_cleanup(() => driver.stop())
     },
   )
 
-  expect PwmTimer.written(timer) == [500]
+  expect PwmTimer.written(timer) == [500, 500]
 }

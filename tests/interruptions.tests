@@ -80,3 +80,16 @@ test "a stop gets to a working timer, however its task was interrupted" {
 
   expect PwmTimer.written(timer) == [500]
 }
+
+test "a stop is refused 5 s after an interruption, unless it's given a new time limit" {
+  var driver = Driver(timer, sensor, settings)
+  interrupt(each(Interruption.all), () => {
+    _ = tasks.sleep(1h)
+    _ = tasks.uncanceled(forever, () => tasks.sleep(6s))
+    expect driver.stop() fails :timer(_)
+    expect PwmTimer.written(timer) == []
+    tasks.uncanceled(1s, () => driver.stop())
+  })
+
+  expect PwmTimer.written(timer) == [500]
+}
