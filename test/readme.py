@@ -75,6 +75,16 @@ with new_program() as program:
     expect("(timed_out), so the duty is uncorrected" in report, f"{report}the write was refused")
     sensor.unlink()
 
+    # A controller that overshoots Duty's range panics, here just after it has reached full power.
+    overshooting = main.replace(from_readme(r"for _ in 0..cycles"), "for cycle in 0..cycles")
+    overshooting = overshooting.replace(step, "driver.step(hbridge.Duty(cycle * 500_000))")
+    program.write("src/main.stet", overshooting)
+    program.run("stet", "build")
+    sensor.write_text("80\n")
+    done = subprocess.run(["tmp/main"], cwd=program.folder, capture_output=True, timeout=60)
+    expect(timer.read_text() == "500\n", f"a panic left the timer at {timer.read_text()}")
+    expect(done.returncode == 1 and b"Where" in done.stderr, f"the panic wasn't reported: {done}")
+
     # With more cycles, it can't end by itself before a signal arrives.
     cycles = from_readme(r"creep\(edit driver, 1000\)")
     program.write("src/main.stet", main.replace(cycles, "creep(edit driver, 200_000)"))
