@@ -1,8 +1,10 @@
 #!/usr/bin/env python3
 """Builds, tests and runs README.md's two examples, in a program that adds the package."""
 
+import contextlib
 import os
 import re
+import resource
 import signal
 import subprocess
 import time
@@ -14,21 +16,35 @@ expect(len(examples) == 2, f"README.md has {len(examples)} examples, and this sc
 main, tests = examples
 devices = from_readme(r"`may edit (\S+)`")
 
+# What a terminal, a service manager or a limit sends to end a program.
+ENDING = [signal.SIGINT, signal.SIGQUIT, signal.SIGHUP, signal.SIGTERM, signal.SIGXCPU]
 
-def signal_while_running(program, timer, number):
-    """Starts the program, signals it once it's correcting, and returns its code and errors."""
+
+def start_as_a_shell_would():
+    # Ctrl-Z only suspends a group of its own, and a signal that this script ignores is inherited.
+    os.setpgrp()
+    for number in [*ENDING, signal.SIGTSTP]:
+        signal.signal(number, signal.SIG_DFL)
+    resource.setrlimit(resource.RLIMIT_CORE, (0, 0))
+
+
+def wait_for(timer, value, problem):
+    deadline = time.monotonic() + 30
+    while timer.read_text() != value:
+        expect(time.monotonic() < deadline, problem)
+        time.sleep(0.01)
+
+
+@contextlib.contextmanager
+def running(program, timer):
+    """Starts the program, and yields its process once it's correcting."""
     timer.write_text("")
-    # If this script was started with the signal ignored, the program would ignore it too.
-    signal.signal(number, signal.SIG_DFL)
-    with subprocess.Popen(["tmp/main"], cwd=program.folder, stderr=subprocess.PIPE) as process:
+    with subprocess.Popen(
+        ["tmp/main"], cwd=program.folder, stderr=subprocess.PIPE, preexec_fn=start_as_a_shell_would
+    ) as process:
         try:
-            deadline = time.monotonic() + 60
-            while timer.read_text() != "535\n":
-                expect(time.monotonic() < deadline, "the corrected value was never written")
-                time.sleep(0.01)
-            process.send_signal(number)
-            _, errors = process.communicate(timeout=60)
-            return process.returncode, errors
+            wait_for(timer, "535\n", "the corrected value was never written")
+            yield process
         finally:
             process.kill()
 
@@ -90,8 +106,19 @@ with new_program() as program:
     program.write("src/main.stet", main.replace(cycles, "creep(edit driver, 200_000)"))
     program.run("stet", "build")
     sensor.write_text("80\n")
-    for number in [signal.SIGINT, signal.SIGTERM, signal.SIGHUP]:
-        code, errors = signal_while_running(program, timer, number)
+    for number in ENDING:
+        with running(program, timer) as process:
+            process.send_signal(number)
+            _, errors = process.communicate(timeout=60)
+        code = process.returncode
         expect(timer.read_text() == "500\n", f"{number.name} left the motor running")
         expect(code == -number, f"the program ended with {code} after {number.name}")
         expect(not errors, f"{number.name} was reported as a fault: {errors}")
+
+    # After Ctrl-Z, the loop still follows the current.
+    with running(program, timer) as process:
+        process.send_signal(signal.SIGTSTP)
+        reversed_current = sensor.with_name("reversed")
+        reversed_current.write_text("-80\n")
+        reversed_current.replace(sensor)
+        wait_for(timer, "495\n", "Ctrl-Z froze the loop, and left the motor running")
