@@ -69,6 +69,11 @@ pub unique type Driver {
       and @compensator.correction.abs() <= (old @compensator).correction.abs()
   }
 
+  // Any other write has no correction in it, so it mustn't leave one for the next step to hold.
+  claim every method except [step, write] {
+    if PwmTimer.write_compare called { @compensator.correction == 0 }
+  }
+
 // Doesn't touch the devices. The timer has to be running with the period and dead time given here.
 pub fn Driver.new(take timer: Path, take sensor: Path, settings: Settings) -> Driver
     fails DeadTimeTooLong {
