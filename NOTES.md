@@ -13,6 +13,17 @@
    nothing would leave the motor at its old duty, deaf to a command to stop. So the command is
    written uncorrected, and the cycle then reports the fault.
 4. **What's the midpoint of an odd period?** There's no exact one. It's taken to be the tick below.
+5. **Should a command that changes sign drop the held correction?** The spec holds it inside the
+   band, so it's held. But a gentle reversal then stalls there, which is worse than no correction.
+   On the demo's motor, going from 10% to -8% settles at -0.04 V, where -0.96 V is wanted and no
+   correction gives -0.48 V. Going to -3% even leaves it slightly forward. Dropping the correction
+   would break none of the spec's four guarantees, but would no longer be holding the last decision.
+6. **Should a zero command be corrected outside the band?** The spec only exempts it inside, so it
+   is. If `dead_time` is set too long, the extra voltage can then keep the current outside the band
+   for good. The demo's motor stays at 0.07 V with 23 ticks for its true 20, and at 9 V with 400. A
+   sensor that's stuck outside the band has a like effect. `stop` isn't affected.
+7. **Should the driver have a time limit of its own?** The spec gives none, so it's left to the
+   caller. Without one, a sensor that hangs leaves the motor at its last duty for as long.
 
 ## Rules that must always hold
 1. The timer never gets a compare value below zero or above its period.
@@ -22,8 +33,8 @@
 4. A zero command with the current inside the band writes exactly the uncorrected midpoint.
 5. Outside the band, the dead time is made up in full and the way that the current flows, as far as
    the period has room. No correction is ever larger than the dead time.
-6. Every cycle sends its command to the timer exactly once, even if the sensor used up its deadline,
-   and a device's fault is never hidden. A canceled task can stop the motor, but can't drive it.
+6. Every cycle sends its command to the timer exactly once, even if the sensor timed out, and a
+   device's fault is never hidden. But a canceled task can only stop the motor, and can't drive it.
 7. The package's own code in a step or a stop never touches the heap, and never panics.
 
 ## Other rules
