@@ -1,6 +1,7 @@
 // Runs the driver under real deadlines and cancels, which refuse every later wait in their task.
 
 import hbridge { Compensator, CurrentSensor, Driver, Duty, PwmTimer, Settings }
+import sim
 import tasks
 
 with hbridge
@@ -68,6 +69,75 @@ test "a step gets its command to a working timer, unless it's canceled" (
 
     expect PwmTimer.written(timer) == expected
   }
+}
+
+// Gives its answer after a delay. An interruption cuts that short, unless the sensor is stubborn.
+type LateSensor { delay: Duration, is_stubborn: Bool, answer: CurrentSensor.read_current }
+
+LateSensor is CurrentSensor {
+  fn read_current(self, _device: Path) -> CurrentSensor.read_current {
+    if @is_stubborn {
+      _ = tasks.uncanceled(forever, () => tasks.sleep(@delay))
+    } else {
+      _ = tasks.sleep(@delay)
+    }
+
+    @answer
+  }
+}
+
+fn each_answer() -> CurrentSensor.read_current {
+  each(:milliamps(300), :failed, :timed_out, :canceled, :malformed)
+}
+
+type Outcome = returned(u32) | sensor_fault | timer_fault
+
+// Steps a new driver at a fifth of full duty, which is 600 uncorrected.
+fn step_within(deadline: Duration, late: LateSensor) -> Outcome {
+  var driver = Driver(timer, sensor, settings) catch _ { panic("the settings are valid") }
+  with CurrentSensor = copy late {
+    compare = tasks.limit_waits(deadline, () => driver.step(200_000)) catch fault {
+      return if fault is :sensor(_) { :sensor_fault } else { :timer_fault }
+    }
+
+    :returned(compare)
+  }
+}
+
+test "only a cancel or being 5 s late keeps a command from the timer, whatever the sensor says" {
+  sim.set_max_delay(0ms)
+  deadline = each(0s, 20ms, 1h)
+  cancel = each(10ms, 30ms, 1h)
+  late = LateSensor {
+    delay: each(1ms, 25ms, 50ms, 5010ms, 5030ms),
+    is_stubborn: each(false, true),
+    answer: each_answer(),
+  }
+
+  (_, outcome) = tasks.race(() => tasks.sleep(cancel), () => step_within(deadline, late))
+
+  // With no time at all, the sensor isn't asked.
+  is_asked = deadline > 0s
+  read_ends = if is_asked and late.is_stubborn {
+    late.delay
+  } else {
+    min(late.delay, min(deadline, cancel))
+  }
+
+  if read_ends >= cancel or read_ends - deadline > 5s {
+    expect (PwmTimer.written(timer), outcome) == ([], :timer_fault)
+  } else if is_asked and late.answer is :milliamps(_) {
+    expect (PwmTimer.written(timer), outcome) == ([620], :returned(620))
+  } else {
+    expect (PwmTimer.written(timer), outcome) == ([600], :sensor_fault)
+  }
+}
+
+test "a step that's canceled in its caller's task starts no write, even past its deadline" {
+  late = LateSensor { delay: 50ms, is_stubborn: each(false, true), answer: each_answer() }
+  outcome =
+    tasks.cancel_when(() => step_within(each(20ms, 1h), late), () => { _ = tasks.sleep(5ms) })
+  expect (PwmTimer.written(timer), outcome) == ([], :timer_fault)
 }
 
 test "a stop gets to a working timer, however its task was interrupted" {
