@@ -8,8 +8,9 @@
 4. A zero command with the current inside the band writes exactly the uncorrected midpoint.
 5. Outside the band, the dead time is made up in full and the way that the current flows, as far as
    the period has room. No correction is ever larger than the dead time.
-6. Every cycle sends its command to the timer exactly once, even if the sensor timed out, and a
-   device's fault is never hidden. But a canceled task can only stop the motor, and can't drive it.
+6. A working timer gets each step's command exactly once, whatever a late sensor answers, unless the
+   step was canceled or is over 5 s late. A device's fault is never hidden. A canceled task can only
+   stop the motor, and can't drive it.
 7. The package's own code in a step or a stop never touches the heap, and never panics.
 8. Inside the band, a command that opposes a driven direction is written exactly uncorrected.
 

@@ -4,6 +4,7 @@ pub module
 
 must not panic
 
+import tasks
 import ./compensator
 import ./duty
 
@@ -26,8 +27,7 @@ pub port PwmTimer {
 }
 
 pub port CurrentSensor {
-  // A provider returns `:canceled` if its task was interrupted. If a deadline did that, the driver
-  // gets `:timed_out`, which is how it knows to write past the deadline.
+  // A reading is used even if it comes after the caller's deadline.
   read_current(device: Path) within forever -> milliamps(Milliamps) | failed
 }
 
@@ -89,7 +89,8 @@ pub fn Driver.new(take timer: Path, take sensor: Path, settings: Settings) -> Dr
 }
 
 // Runs one control cycle: reads the current, and writes and returns the corrected compare value.
-pub fn Driver.step(edit self, command: Duty) -> u32 fails Fault uses CurrentSensor, PwmTimer {
+pub fn Driver.step(edit self, command: Duty) -> u32 fails Fault
+    uses CurrentSensor, PwmTimer, tasks {
   spec start = old @compensator
   spec period = start.settings.period
   spec band = start.settings.band
@@ -144,19 +145,12 @@ pub fn Driver.step(edit self, command: Duty) -> u32 fails Fault uses CurrentSens
 
   current = read_current(@sensor) catch fault {
     // The command still goes out, or a dead sensor would leave the motor deaf to a command to stop.
-    // If the read used up the caller's deadline, only a cleanup can still write. A cancel is left
-    // to refuse the write, since whoever canceled may have stopped the motor already.
-    if fault is :sensor(:timed_out) {
-      as_cleanup(() => @write_uncorrected(command))
-    } else {
-      @write_uncorrected(command)
-    }
-
+    despite_deadline(() => @write_uncorrected(command))
     fail fault
   }
 
   compare = @compensator.correct(command, current)
-  @write(compare)
+  despite_deadline(() => @write(compare))
   compare
 }
 
@@ -175,6 +169,13 @@ pub fn Driver.stop(edit self) fails Fault uses PwmTimer {
   claim @compensator.correction == 0 and @compensator.direction == old @compensator.direction
 
   as_cleanup(() => @write_uncorrected(0))
+}
+
+// Past the caller's deadline, only a cleanup can still write. A cancel is left to refuse the write,
+// since whoever canceled may have stopped the motor already. A write that starts in time isn't made
+// a cleanup, so that a deadline or a cancel still ends the wait for a timer that hangs.
+inline fn despite_deadline(write: fn() fails Fault) fails Fault {
+  if tasks.cancel_reason() is some(:timed_out) { as_cleanup(write) } else { write() }
 }
 
 fn read_current(sensor: Path) -> Milliamps fails Fault {

@@ -50,7 +50,7 @@ def running(program, timer):
 
 
 with new_program() as program:
-    # The examples are used exactly as they're printed, and the package is granted nothing.
+    # The examples are used exactly as they're printed.
     manifest = (program.folder / "package.stet").read_text()
     manifest = manifest.replace("may run nothing", f"may edit {devices}")
     program.write("package.stet", manifest)
@@ -80,7 +80,6 @@ with new_program() as program:
     expect(timer.read_text() == "500\n", "the motor wasn't stopped after a fault")
 
     # The README's time limit gets the command past a sensor that hangs, as an empty pipe does.
-    # That rests on the example's provider, and a test in Stet would hide a wrong answer from it.
     limited = from_readme(r"`(tasks.limit_waits.*?)`").replace("command", "30_000")
     step = from_readme(r"driver.step\(30_000\)")
     program.write("src/main.stet", main.replace(step, limited.replace("5ms", "1s")))

@@ -39,11 +39,13 @@ class Program:
 
 @contextlib.contextmanager
 def new_program():
-    """Yields an empty program that has added the package, by the command in README.md."""
+    """Yields an empty program that has added the package and its grant, as README.md says."""
     with tempfile.TemporaryDirectory() as name:
         work = pathlib.Path(name)
         (work / "hbridge").symlink_to(PACKAGE)
         Program(work).run("stet", "new", "app", "tool", "empty")
         program = Program(work / "app")
         program.run(*from_readme(r"^    (stet add .*)$").split())
+        grant = from_readme(r"^    package lab/hbridge .*\n    (  may .*\n)")
+        program.write("package.stet", (program.folder / "package.stet").read_text() + grant)
         yield program

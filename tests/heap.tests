@@ -5,6 +5,7 @@
 
 import hbridge { CurrentSensor, Driver, Duty, PwmTimer, Settings }
 import sim
+import tasks
 
 const settings = Settings { period: 1000, dead_time: 20, band: 50 }
 
@@ -36,6 +37,38 @@ test "a step allocates nothing beyond its two port calls" {
   })
 
   expect stepping == bare
+}
+
+// Answers only once its task has been interrupted.
+type LateSensor { answer: CurrentSensor.read_current }
+
+LateSensor is CurrentSensor {
+  fn read_current(self, _device: Path) -> CurrentSensor.read_current {
+    _ = tasks.sleep(1h)
+    @answer
+  }
+}
+
+fn allocated_within(deadline: Duration, work: fn()) -> Int {
+  tasks.limit_waits(deadline, () => sim.bytes_allocated(work))
+}
+
+test "a late step allocates nothing beyond its two port calls" {
+  var driver = Driver("/dev/pwm0", "/dev/adc0", settings)
+  deadline = each(0s, 1s)
+  answer = each_answer()
+  for _ in 0..2 { PwmTimer.write_compare.answer_next(answer) }
+
+  with CurrentSensor = LateSensor { answer: each_reading() } {
+    bare = allocated_within(deadline, () => { _ = CurrentSensor.read_current(driver.sensor) })
+      + sim.bytes_allocated(() => { _ = PwmTimer.write_compare(driver.timer, 0) })
+
+    stepping = allocated_within(deadline, () => {
+      _ = driver.step(200_000) catch _ {}
+    })
+
+    expect stepping == bare
+  }
 }
 
 test "a stop allocates nothing beyond its port call" {
