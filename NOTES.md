@@ -1,5 +1,11 @@
 # Notes
 
+## Open question
+**Is it acceptable that one kind of cancel looks like a deadline?** If a step's deadline passes, and
+then the first side of a `race`, `all` or `cancel_when` that it runs in is canceled, Stet reports
+only the deadline. The step can't tell that from being late, so the two halves of rule 6 clash, and
+it writes. Refusing would bring back the fault for every late step. README.md says how to avoid it.
+
 ## Rules that must always hold
 1. The timer never gets a compare value below zero or above its period.
 2. The assumed direction of the current changes only when the current leaves the band on the other
@@ -10,7 +16,7 @@
    the period has room. No correction is ever larger than the dead time.
 6. A working timer gets each step's command exactly once, whatever a late sensor answers, unless the
    step was canceled or is over 5 s late. A device's fault is never hidden. A canceled task can only
-   stop the motor, and can't drive it.
+   stop the motor, and can't drive it, unless Stet hides the cancel (see above).
 7. The package's own code in a step or a stop never touches the heap, and never panics.
 8. Inside the band, a command that opposes a driven direction is written exactly uncorrected.
 

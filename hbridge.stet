@@ -174,6 +174,8 @@ pub fn Driver.stop(edit self) fails Fault uses PwmTimer {
 // Past the caller's deadline, only a cleanup can still write. A cancel is left to refuse the write,
 // since whoever canceled may have stopped the motor already. A write that starts in time isn't made
 // a cleanup, so that a deadline or a cancel still ends the wait for a timer that hangs.
+//
+// `cancel_reason` can hide a cancel that comes after the deadline. README.md says when.
 inline fn despite_deadline(write: fn() fails Fault) fails Fault {
   if tasks.cancel_reason() is some(:timed_out) { as_cleanup(write) } else { write() }
 }

@@ -86,6 +86,15 @@ LateSensor is CurrentSensor {
   }
 }
 
+type HungTimer {}
+
+HungTimer is PwmTimer {
+  fn write_compare(self, _device: Path, _compare: u32) -> PwmTimer.write_compare {
+    _ = tasks.sleep(1h)
+    :canceled
+  }
+}
+
 fn each_answer() -> CurrentSensor.read_current {
   each(:milliamps(300), :failed, :timed_out, :canceled, :malformed)
 }
@@ -138,6 +147,36 @@ test "a step that's canceled in its caller's task starts no write, even past its
   outcome =
     tasks.cancel_when(() => step_within(each(20ms, 1h), late), () => { _ = tasks.sleep(5ms) })
   expect (PwmTimer.written(timer), outcome) == ([], :timer_fault)
+}
+
+// Runs a step whose deadline passes at 5 ms, and whose sensor answers at 50 ms.
+fn overrun() {
+  _ = step_within(5ms, LateSensor { delay: 50ms, is_stubborn: true, answer: each_answer() })
+}
+
+test "a step in a task of its own sees a cancel that comes after its deadline" {
+  sim.set_max_delay(0ms)
+  tasks.cancel_when(() => tasks.isolated(overrun), () => { _ = tasks.sleep(20ms) })
+  expect PwmTimer.written(timer) == []
+}
+
+// In its caller's task, `tasks.cancel_reason` hides that cancel, and the step writes as a late one.
+test "a stop that follows the canceled call is the last thing that the timer gets" {
+  sim.set_max_delay(0ms)
+  var stopper = Driver(timer, sensor, settings)
+  tasks.cancel_when(overrun, () => { _ = tasks.sleep(20ms) })
+  stopper.stop()
+  _ = tasks.sleep(1m)
+  expect PwmTimer.written(timer).last() == some(500)
+}
+
+test "a timer that hangs holds up a step until its deadline, or 5 s longer if the step was late" {
+  sim.set_max_delay(0ms)
+  (delay, held) = each((1ms, 20ms), (50ms, 5020ms))
+  late = LateSensor { delay, is_stubborn: false, answer: :milliamps(300) }
+  start = Clock.monotonic()
+  with PwmTimer = HungTimer {} { expect step_within(20ms, late) == :timer_fault }
+  expect Clock.monotonic() - start == held
 }
 
 test "a stop gets to a working timer, however its task was interrupted" {
