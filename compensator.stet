@@ -29,20 +29,40 @@ pub type Milliamps = Int
 // band.
 pub type Direction = unknown | forward | reverse
 
+fn Direction.agrees_with(self, command: Duty) -> Bool {
+  (self is :forward and command > 0) or (self is :reverse and command < 0)
+}
+
+// The claims use this, and the code doesn't. A command agrees with a direction if their product is
+// positive, and opposes it if that's negative.
+pub spec fn Direction.sign(self) -> Int {
+  match self {
+    :unknown => 0
+    :forward => 1
+    :reverse => -1
+  }
+}
+
 pub type Compensator {
   pub readonly settings: Settings,
   pub readonly direction: Direction,
+  // Whether a command has agreed with the direction since it was first set or last turned. If none
+  // has, a load is taken to be pushing the motor.
+  pub readonly is_driven: Bool,
   // The ticks that were last added to the compare value. It's negative if they were subtracted.
   pub readonly correction: Int,
 }
   claim @correction.abs() <= @settings.dead_time
   claim if @correction > 0 { @direction is :forward }
   claim if @correction < 0 { @direction is :reverse }
+  claim if @is_driven { @direction is not :unknown }
   claim every method { @settings == old @settings }
 
-  // Without a reading, nothing may turn the direction or add to the correction.
+  // Without a reading, nothing may turn or drive the direction, or add to the correction.
   claim every method except [correct] {
-    @direction == old @direction and @correction.abs() <= (old @correction).abs()
+    @direction == old @direction
+      and @is_driven == old @is_driven
+      and @correction.abs() <= (old @correction).abs()
   }
 
 pub fn Compensator.new(settings: Settings) -> Compensator fails DeadTimeTooLong {
@@ -55,7 +75,7 @@ pub fn Compensator.new(settings: Settings) -> Compensator fails DeadTimeTooLong 
     fail DeadTimeTooLong { period: settings.period, dead_time: settings.dead_time }
   }
 
-  Compensator { settings, direction: :unknown, correction: 0 }
+  Compensator { settings, direction: :unknown, is_driven: false, correction: 0 }
 }
 
 // Returns the compare value for a command, with no correction.
@@ -83,6 +103,10 @@ pub fn Compensator.correct(edit self, command: Duty, current: Milliamps) -> u32 
     (@direction is :forward and current > band) or (@direction is :reverse and current < -band)
   }
 
+  // The direction is driven from the first command that agrees with it, until it turns.
+  claim @is_driven
+    == (command * @direction.sign() > 0 or (old @is_driven and @direction == old @direction))
+
   // Outside the band, all of the dead time is made up that the period has room for.
   claim if current > band {
     @direction is :forward and result == min(plain + @settings.dead_time, @settings.period)
@@ -92,19 +116,24 @@ pub fn Compensator.correct(edit self, command: Duty, current: Milliamps) -> u32 
     @direction is :reverse and result == max(plain - @settings.dead_time, 0)
   }
 
-  // Inside it, the correction is held, and never grows or changes sides.
+  // Inside it, the correction never grows or changes sides. A zero command or a reversal drops it.
   claim if -band <= current <= band {
     min(old @correction, 0) <= @correction <= max(old @correction, 0)
   }
 
   claim if -band <= current <= band and command != 0 {
-    result == (plain + old @correction).clamp(0, @settings.period)
+    if @is_driven and command * @direction.sign() < 0 {
+      result == plain
+    } else {
+      result == (plain + old @correction).clamp(0, @settings.period)
+    }
   }
 
   claim if -band <= current <= band and command == 0 { result == @settings.period / 2 }
 
   uncorrected = Int(@uncorrected(command))
 
+  earlier = @direction
   var wanted = 0
   if current > @settings.band {
     @direction = :forward
@@ -112,9 +141,12 @@ pub fn Compensator.correct(edit self, command: Duty, current: Milliamps) -> u32 
   } else if current < -Int(@settings.band) {
     @direction = :reverse
     wanted = -Int(@settings.dead_time)
-  } else if command != 0 {
+  } else if command != 0 and not (@is_driven and @direction.agrees_with(-command)) {
+    // It isn't held against a command that's reversing the motor, which it would stall.
     wanted = @correction
   }
+
+  @is_driven = (@is_driven and @direction == earlier) or @direction.agrees_with(command)
 
   // Near full duty the period has no room for all of the correction, and only what fits is applied.
   compare = (uncorrected + wanted).clamp(0, @settings.period)
@@ -128,6 +160,7 @@ pub fn Compensator.drop_correction(edit self) {
   claim never allocates
   claim never frees
   claim @correction == 0 and @direction == old @direction and @settings == old @settings
+  claim @is_driven == old @is_driven
 
   @correction = 0
 }

@@ -38,6 +38,30 @@ test "inside the band, the smallest command either way keeps the correction" {
   expect compensator.correct(each(-1, 1), 10) == 520
 }
 
+test "inside the band, the smallest command against a driven direction drops the correction" {
+  var compensator = Compensator(settings)
+  sign = each(-1, 1)
+  expect compensator.correct(Duty(sign), sign * 51) == 500 + sign * 20
+  expect compensator.correct(Duty(-sign), each(-50, 0, 50)) == 500
+  expect compensator.correction == 0 and compensator.is_driven
+}
+
+test "a command doesn't drive a direction that's only set later" {
+  var compensator = Compensator(settings)
+  expect compensator.correct(fifth, 10) == 600
+  expect compensator.correct(-fifth, 51) == 420
+  expect compensator.correct(-fifth, 10) == 420
+}
+
+test "dropping the correction doesn't change whether the direction is driven" {
+  var compensator = Compensator(settings)
+  (command, held) = each((fifth, 400), (-fifth, 420))
+  _ = compensator.correct(command, 51)
+  compensator.drop_correction()
+  expect compensator.correct(-fifth, 51) == 420
+  expect compensator.correct(-fifth, 10) == held
+}
+
 test "after a zero command, the correction only comes back outside the band" {
   var compensator = Compensator(settings)
   expect compensator.correct(fifth, 51) == 620
@@ -51,7 +75,7 @@ test "a correction that was cut short doesn't grow inside the band" {
   expect compensator.correct(990_000, 51) == 1000
   expect compensator.correct(fifth, 10) == 605
   expect compensator.correct(-990_000, -51) == 0
-  expect compensator.correct(fifth, 10) == 595
+  expect compensator.correct(-fifth, 10) == 395
 }
 
 test "with no band, only a current of zero holds the decision" {

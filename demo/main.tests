@@ -12,3 +12,8 @@ test "a motor that slows down gets the voltage that's wanted, to the lowest spee
     "0.00 V 0.00 V 0.00 V 0.00 V",
   ]
 }
+
+test "a gentle reversal gets the voltage that's wanted" {
+  expect settled_volts(board, [100_000, -80_000]).to_fixed(2) == "-0.96"
+  expect settled_volts(board, [-100_000, 80_000]).to_fixed(2) == "0.96"
+}

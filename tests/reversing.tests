@@ -1,0 +1,69 @@
+// What the timer gets when a command opposes the current, in a reversal or under a load.
+
+import hbridge { CurrentSensor, Driver, Duty, Milliamps, PwmTimer, Settings }
+
+with hbridge
+
+const timer: Path = "/dev/pwm0"
+const sensor: Path = "/dev/adc0"
+const settings = Settings { period: 1000, dead_time: 20, band: 25 }
+
+// Runs a cycle for each command, in percent, with its reading.
+fn run(edit driver: Driver, cycles: [(Int, Milliamps)]) {
+  for (percent, current) in cycles {
+    CurrentSensor.script(sensor, [current])
+    _ = driver.step(Duty(percent * 10_000))
+  }
+}
+
+test "a gentle reversal is uncorrected until the current has crossed the band" {
+  var driver = Driver(timer, sensor, settings)
+  for cycle in [(10, 300), (-8, 100), (-8, 20), (-8, -25)] {
+    run(edit driver, [cycle])
+    expect driver.compensator.direction == :forward
+  }
+
+  run(edit driver, [(-8, -26)])
+  expect driver.compensator.direction == :reverse
+  expect PwmTimer.written(timer) == [570, 480, 460, 460, 440]
+}
+
+test "a correction that a reversal dropped doesn't come back inside the band" {
+  var driver = Driver(timer, sensor, settings)
+  run(edit driver, [(-10, -300), (3, -25), (-3, -25)])
+  expect driver.compensator.direction == :reverse
+  expect PwmTimer.written(timer) == [430, 515, 485]
+}
+
+test "a load that overruns the motor keeps its correction, until a command drives that way" {
+  var driver = Driver(timer, sensor, settings)
+  run(edit driver, [(30, 300), (30, -40), (30, -10), (30, 10), (-2, -10), (2, -10)])
+  expect PwmTimer.written(timer) == [670, 630, 630, 630, 470, 510]
+}
+
+test "a direction stays driven through noise at the band's edge, and through a stop" {
+  var driver = Driver(timer, sensor, settings)
+  run(edit driver, [(10, 300), (-8, 20), (-8, 30), (-8, 20)])
+  driver.stop()
+  run(edit driver, [(-8, 30), (-8, 20)])
+  expect PwmTimer.written(timer) == [570, 460, 480, 460, 500, 480, 460]
+}
+
+test "a command with no reading doesn't drive the direction" {
+  var driver = Driver(timer, sensor, settings)
+  run(edit driver, [(-10, 300)])
+  CurrentSensor.script_failure(sensor)
+  expect driver.step(100_000) fails :sensor(:failed)
+  run(edit driver, [(-10, 300), (-10, 10)])
+  expect PwmTimer.written(timer) == [470, 550, 470, 470]
+}
+
+test "a command with a reading drives the direction, even if its write fails" {
+  var driver = Driver(timer, sensor, settings)
+  run(edit driver, [(-10, 300)])
+  PwmTimer.set_broken(timer, true)
+  expect run(edit driver, [(10, 300)]) fails :timer(:failed)
+  PwmTimer.set_broken(timer, false)
+  run(edit driver, [(-10, 300), (-10, 10)])
+  expect PwmTimer.written(timer) == [470, 470, 450]
+}
