@@ -41,3 +41,54 @@ pub fn more_command_never_gives_less(
   var first = copy compensator, second = copy compensator
   first.correct(low, current) <= second.correct(high, current)
 }
+
+fn is_inside(compensator: Compensator, current: Milliamps) -> Bool {
+  -Int(compensator.settings.band) <= current <= compensator.settings.band
+}
+
+// A motor that was being driven one way is never held back from reversing. However the current has
+// wandered inside the band since, a command the other way gets just what it asks for.
+pub fn reversal_is_never_resisted(
+  edit compensator: Compensator,
+  driving: Duty,
+  current: Milliamps,
+  cycles: [(Duty, Milliamps)],
+) -> Bool {
+  require not is_inside(compensator, current) and driving.sign() == current.sign()
+  require every cycle in cycles { is_inside(compensator, cycle.1) }
+
+  claim result
+
+  _ = compensator.correct(driving, current)
+  for (command, wandering) in cycles {
+    compare = compensator.correct(command, wandering)
+    is_reversed = command.sign() == -driving.sign()
+    if is_reversed and compare != compensator.uncorrected(command) { return false }
+  }
+
+  true
+}
+
+// When a load turns the current against a steady command, the speed doesn't hunt. However long the
+// current then wanders inside the band, the compare value stays the same.
+pub fn overrun_never_hunts(
+  edit compensator: Compensator,
+  command: Duty,
+  driven: Milliamps,
+  overrun: Milliamps,
+  currents: [Milliamps],
+) -> Bool {
+  require not is_inside(compensator, driven) and driven.sign() == command.sign()
+  require not is_inside(compensator, overrun) and overrun.sign() == -command.sign()
+  require every current in currents { is_inside(compensator, current) }
+
+  claim result
+
+  _ = compensator.correct(command, driven)
+  steady = compensator.correct(command, overrun)
+  for current in currents {
+    if compensator.correct(command, current) != steady { return false }
+  }
+
+  true
+}
