@@ -1,12 +1,8 @@
 # Notes
 
-## Open question
-**Is it acceptable that one kind of cancel looks like a deadline?** If a step's deadline passes, and
-then the first side of a `race`, `all` or `cancel_when` that it runs in is canceled, Stet reports
-only the deadline. The step can't tell that from being late, so the two halves of rule 6 clash, and
-it writes. Refusing would bring back the fault for every late step. README.md says how to avoid it.
-
 ## Rules that must always hold
+In every rule, the *current* is exactly the reading less the offset, however extreme either is.
+
 1. The timer never gets a compare value below zero or above its period.
 2. The assumed direction of the current changes only when the current leaves the band on the other
    side.
@@ -16,9 +12,14 @@ it writes. Refusing would bring back the fault for every late step. README.md sa
    the period has room. No correction is ever larger than the dead time.
 6. A working timer gets each step's command exactly once, whatever a late sensor answers, unless the
    step was canceled or is over 5 s late. A device's fault is never hidden. A canceled task can only
-   stop the motor, and can't drive it, unless Stet hides the cancel (see above).
+   stop the motor, and can't drive it, unless Stet hides the cancel behind a deadline. The owner
+   accepts that, and README.md says when it happens.
 7. The package's own code in a step or a stop never touches the heap, and never panics.
 8. Inside the band, a command that opposes a driven direction is written exactly uncorrected.
+9. Calibrating never drives harder than the test command, and however it ends, the last value that
+   it sends is the midpoint.
+10. Only a calibration that succeeds changes a driver's settings, and the period never changes.
+11. The package needs no grant but `may use tasks`.
 
 ## Reversing
 - A command *agrees* with the assumed direction if it's positive and that's forward, or negative and
@@ -29,8 +30,32 @@ it writes. Refusing would bring back the fault for every late step. README.md sa
 - Inside the band, a command that opposes a driven direction drops the held correction. The
   direction stays as it was, and stays driven. One that isn't driven keeps its correction, since a
   load is taken to be pushing the motor.
-- Only a cycle with a reading counts, even if its write fails. A failed read, a stop and
-  `drop_correction` don't change whether the direction is driven.
+- Only a cycle with a reading counts, even if its write fails. A failed read, a stop, a calibration
+  and `drop_correction` don't change whether the direction is driven.
+
+## Calibrating
+- A test command that isn't positive, or a count that isn't from 1 to 1000, is refused with nothing
+  touched. If both are wrong, the command is reported.
+- The five stages are zero, half the test command (rounded toward zero), all of it, minus half and
+  minus all. Each writes once, uncorrected, and takes twice the count of readings, pausing before
+  each. The second half of them are *counted*, and give the stage's exact mean.
+- The offset is the first stage's mean, to the nearest milliamp, with a tie toward zero.
+- The band is twice the distance from that offset to the first stage's furthest counted reading, or
+  the old band if that's wider.
+- The dead time is (A×b − B×a) / (2×(b − a)), to the nearest tick, with a tie going down. A is the
+  second stage's compare value less the fourth's, and a is the same for their means. B and b are the
+  same for the third and fifth stages.
+- It ends at once on a failed read or write, a cancel, a deadline, or any reading that's further than
+  the limit from the offset. That's the old offset in the first stage, and the new one afterward.
+- After all five stages, it fails with the first of these that applies, by the new offset and band:
+  1. Backward: both full commands' mean currents are beyond the band on the wrong side.
+  2. Too little current: from zero to half, or from half to full, in either direction, the mean
+     current doesn't gain more than the band. "Zero" is the first stage's exact mean.
+  3. No fit: the rounded dead time is negative.
+- Once begun, it ends as a stop does. If that write fails, its fault replaces any other failure.
+- A cancel or a deadline fails it even before the first stage, or during the last reading or the
+  closing write. A read or a stage's write that it cuts short is reported as that cancel or
+  deadline, and not as the device's fault.
 
 ## Other rules
 - "The one last applied" is what really reached the compare value, after it was limited to the period.
