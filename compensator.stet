@@ -7,10 +7,14 @@
 import ./duty { Duty }
 
 pub data Settings {
-  period: u32,     // The PWM period, in timer ticks.
+  period: u32,  // The PWM period, in timer ticks.
   dead_time: u32,  // How long both switches are off at each edge, in timer ticks.
-  band: u32,       // A current of at most this many milliamps, either way, is inside the band.
+  band: u32,  // A current of at most this many milliamps, either way, is inside the band.
+  offset: Milliamps = 0,  // What the sensor reads with no current.
 }
+
+// Returns the current that a reading stands for, which may not fit in an Int.
+internal fn Settings.current(self, reading: Milliamps) -> i128 { i128(reading) - @offset }
 
 // A period has two edges, and their dead times would take all of it. That's usually a dead time in
 // the wrong unit, and correcting for it would turn a zero command into full power.
@@ -86,8 +90,10 @@ pub fn Compensator.uncorrected(self, command: Duty) -> u32 {
   duty.to_compare(command, @settings.period)
 }
 
-// Returns this cycle's corrected compare value, and remembers its correction as applied.
-pub fn Compensator.correct(edit self, command: Duty, current: Milliamps) -> u32 {
+// Returns this cycle's corrected compare value, and remembers its correction as applied. The
+// reading is the sensor's own, with its offset still in it.
+pub fn Compensator.correct(edit self, command: Duty, reading: Milliamps) -> u32 {
+  spec current = reading - (old @settings).offset
   spec band = (old @settings).band
   spec plain = duty.to_compare(command, (old @settings).period)
 
@@ -132,13 +138,14 @@ pub fn Compensator.correct(edit self, command: Duty, current: Milliamps) -> u32 
   claim if -band <= current <= band and command == 0 { result == @settings.period / 2 }
 
   uncorrected = Int(@uncorrected(command))
+  measured = @settings.current(reading)
 
   earlier = @direction
   var wanted = 0
-  if current > @settings.band {
+  if measured > @settings.band {
     @direction = :forward
     wanted = @settings.dead_time
-  } else if current < -Int(@settings.band) {
+  } else if measured < -Int(@settings.band) {
     @direction = :reverse
     wanted = -Int(@settings.dead_time)
   } else if command != 0 and not (@is_driven and @direction.agrees_with(-command)) {

@@ -90,6 +90,30 @@ test "the largest numbers don't overflow" {
   expect compensator.correct(0, 1) == 0xffff_fffe
 }
 
+test "the current is the reading less the offset" {
+  var compensator = Compensator(Settings { period: 1000, dead_time: 20, band: 25, offset: 60 })
+  expect compensator.correct(100_000, 85) == 550
+  expect compensator.correct(100_000, 86) == 570
+  expect compensator.correct(0, 35) == 500
+  expect compensator.correct(-100_000, 34) == 430
+  expect compensator.correct(100_000, Int.min_value()) == 530
+}
+
+test "the current is exact, however extreme the reading and the offset are" {
+  (offset, reading, compare) = each(
+    (-60, Int.max_value(), 620),
+    (Int.min_value(), Int.max_value(), 620),
+    (Int.min_value(), Int.min_value() + 51, 620),
+    (Int.min_value(), Int.min_value() + 50, 600),
+    (Int.max_value(), Int.max_value() - 50, 600),
+    (Int.max_value(), Int.max_value() - 51, 580),
+    (Int.max_value(), Int.min_value(), 580),
+  )
+
+  var compensator = Compensator(Settings { ..settings, offset })
+  expect compensator.correct(fifth, reading) == compare
+}
+
 test "the dead time has to be less than half of the period" {
   expect Compensator(Settings { ..settings, dead_time: each(0, 499) }) succeeds
   expect Compensator(Settings {

@@ -97,6 +97,7 @@ pub fn Driver.step(edit self, command: Duty) -> u32 fails Fault
   spec period = start.settings.period
   spec band = start.settings.band
   spec dead_time = start.settings.dead_time
+  spec offset = start.settings.offset
   spec plain = duty.to_compare(command, period)
 
   claim @timer == old @timer and @sensor == old @sensor and @compensator.settings == start.settings
@@ -116,8 +117,8 @@ pub fn Driver.step(edit self, command: Duty) -> u32 fails Fault
   claim before PwmTimer.write_compare(_, compare) {
     every CurrentSensor.read_current(_) returned reading {
       match reading {
-        :milliamps(current) if current > band => compare == min(plain + dead_time, period)
-        :milliamps(current) if current < -band => compare == max(plain - dead_time, 0)
+        :milliamps(raw) if raw - offset > band => compare == min(plain + dead_time, period)
+        :milliamps(raw) if raw - offset < -band => compare == max(plain - dead_time, 0)
         :milliamps(_) if command == 0 => compare == period / 2
         :milliamps(_) if start.is_driven and command * start.direction.sign() < 0 =>
           compare == plain
@@ -129,8 +130,8 @@ pub fn Driver.step(edit self, command: Duty) -> u32 fails Fault
 
   claim every CurrentSensor.read_current(_) returned reading {
     @compensator.direction == match reading {
-      :milliamps(current) if current > band => Direction.forward
-      :milliamps(current) if current < -band => Direction.reverse
+      :milliamps(raw) if raw - offset > band => Direction.forward
+      :milliamps(raw) if raw - offset < -band => Direction.reverse
       else => start.direction
     }
   }
@@ -154,13 +155,13 @@ pub fn Driver.step(edit self, command: Duty) -> u32 fails Fault
   claim succeeds
     == (CurrentSensor.read_current returned :milliamps(_) and PwmTimer.write_compare returned :done)
 
-  current = read_current(@sensor) catch fault {
+  reading = read_current(@sensor) catch fault {
     // The command still goes out, or a dead sensor would leave the motor deaf to a command to stop.
     despite_deadline(() => @write_uncorrected(command))
     fail fault
   }
 
-  compare = @compensator.correct(command, current)
+  compare = @compensator.correct(command, reading)
   despite_deadline(() => @write(compare))
   compare
 }
@@ -193,7 +194,7 @@ inline fn despite_deadline(write: fn() fails Fault) fails Fault {
 
 fn read_current(sensor: Path) -> Milliamps fails Fault {
   match CurrentSensor.read_current(sensor) {
-    :milliamps(current) => current
+    :milliamps(reading) => reading
     :failed => fail :sensor(:failed)
     :timed_out => fail :sensor(:timed_out)
     :canceled => fail :sensor(:canceled)

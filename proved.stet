@@ -4,21 +4,27 @@
 import ./compensator { Compensator, Milliamps }
 import ./duty { Duty }
 
+spec fn current_of(compensator: Compensator, reading: Milliamps) -> Int {
+  reading - compensator.settings.offset
+}
+
+spec fn is_inside(compensator: Compensator, reading: Milliamps) -> Bool {
+  current_of(compensator, reading).abs() <= compensator.settings.band
+}
+
 // However long the current wanders inside the band, and whatever is commanded meanwhile, the
 // direction stays as it was and no cycle is corrected by more than the one before it.
 pub fn noise_never_adds_correction(
   edit compensator: Compensator,
   cycles: [(Duty, Milliamps)],
 ) -> Bool {
-  require every cycle in cycles {
-    -Int(compensator.settings.band) <= cycle.1 <= compensator.settings.band
-  }
+  proved require every cycle in cycles { is_inside(compensator, cycle.1) }
 
   claim result and compensator.direction == old compensator.direction
 
   var last = compensator.correction
-  for (command, current) in cycles {
-    applied = Int(compensator.correct(command, current)) - compensator.uncorrected(command)
+  for (command, reading) in cycles {
+    applied = Int(compensator.correct(command, reading)) - compensator.uncorrected(command)
     if applied.abs() > last.abs() { return false }
     last = applied
   }
@@ -32,18 +38,14 @@ pub fn more_command_never_gives_less(
   compensator: Compensator,
   low: Duty,
   high: Duty,
-  current: Milliamps,
+  reading: Milliamps,
 ) -> Bool {
   require low <= high
 
-  claim result or (current.abs() <= compensator.settings.band and (low == 0 or high == 0))
+  claim result or (is_inside(compensator, reading) and (low == 0 or high == 0))
 
   var first = copy compensator, second = copy compensator
-  first.correct(low, current) <= second.correct(high, current)
-}
-
-fn is_inside(compensator: Compensator, current: Milliamps) -> Bool {
-  -Int(compensator.settings.band) <= current <= compensator.settings.band
+  first.correct(low, reading) <= second.correct(high, reading)
 }
 
 // A motor that was being driven one way is never held back from reversing. However the current has
@@ -51,15 +53,16 @@ fn is_inside(compensator: Compensator, current: Milliamps) -> Bool {
 pub fn reversal_is_never_resisted(
   edit compensator: Compensator,
   driving: Duty,
-  current: Milliamps,
+  reading: Milliamps,
   cycles: [(Duty, Milliamps)],
 ) -> Bool {
-  require not is_inside(compensator, current) and driving.sign() == current.sign()
-  require every cycle in cycles { is_inside(compensator, cycle.1) }
+  proved require not is_inside(compensator, reading)
+  proved require driving.sign() == current_of(compensator, reading).sign()
+  proved require every cycle in cycles { is_inside(compensator, cycle.1) }
 
   claim result
 
-  _ = compensator.correct(driving, current)
+  _ = compensator.correct(driving, reading)
   for (command, wandering) in cycles {
     compare = compensator.correct(command, wandering)
     is_reversed = command.sign() == -driving.sign()
@@ -76,18 +79,20 @@ pub fn overrun_never_hunts(
   command: Duty,
   driven: Milliamps,
   overrun: Milliamps,
-  currents: [Milliamps],
+  readings: [Milliamps],
 ) -> Bool {
-  require not is_inside(compensator, driven) and driven.sign() == command.sign()
-  require not is_inside(compensator, overrun) and overrun.sign() == -command.sign()
-  require every current in currents { is_inside(compensator, current) }
+  proved require not is_inside(compensator, driven)
+  proved require current_of(compensator, driven).sign() == command.sign()
+  proved require not is_inside(compensator, overrun)
+  proved require current_of(compensator, overrun).sign() == -command.sign()
+  proved require every reading in readings { is_inside(compensator, reading) }
 
   claim result
 
   _ = compensator.correct(command, driven)
   steady = compensator.correct(command, overrun)
-  for current in currents {
-    if compensator.correct(command, current) != steady { return false }
+  for reading in readings {
+    if compensator.correct(command, reading) != steady { return false }
   }
 
   true

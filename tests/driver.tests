@@ -21,6 +21,15 @@ test "each cycle reads one current and writes one corrected value" {
   expect CurrentSensor.unread(sensor) == 0
 }
 
+test "a step takes the offset from its reading" {
+  var high = Driver(timer, sensor, Settings { ..settings, band: 25, offset: 60 })
+  var low = Driver(timer, sensor, Settings { ..settings, band: 25, offset: -60 })
+  CurrentSensor.script(sensor, [85, 86, 35, 34, Int.min_value(), Int.max_value()])
+  for percent in [10, 10, 0, -10, 10] { _ = high.step(Duty(percent * 10_000)) }
+  _ = low.step(100_000)
+  expect PwmTimer.written(timer) == [550, 570, 500, 430, 530, 570]
+}
+
 test "a dead time that's too long is refused" {
   expect Driver(timer, sensor, Settings { ..settings, dead_time: 500 }) fails DeadTimeTooLong { .. }
 }

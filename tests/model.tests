@@ -59,6 +59,7 @@ test "the driver agrees with the model" (
   dead_time: Small,
   spare: Small,
   band: Small,
+  offset: i32,
   cycles: [Cycle],
 ) {
   period = 2 * dead_time + 1 + spare
@@ -67,13 +68,14 @@ test "the driver agrees with the model" (
     period: u32(period),
     dead_time: u32(dead_time),
     band: u32(band),
+    offset,
   })
 
   for cycle in cycles {
     command: Duty = if cycle.command is :exactly(duty) { duty } else { 0 }
     PwmTimer.set_broken("/dev/pwm0", cycle.is_timer_broken)
     if cycle.current is some(current) {
-      CurrentSensor.script("/dev/adc0", [Int(current)])
+      CurrentSensor.script("/dev/adc0", [Int(current) + offset])
     } else {
       CurrentSensor.script_failure("/dev/adc0")
     }
