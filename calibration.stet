@@ -1,0 +1,96 @@
+// Works out new settings from the readings that a calibration took. It uses no ports.
+//
+// With the shaft held still, the current is in proportion to the ticks that are left once the dead
+// time is lost. So a line through the half and the full commands' currents reaches zero at one dead
+// time. Using both directions cancels the offset.
+
+import ./compensator { Milliamps, Settings }
+import ./duty { Duty }
+
+pub const max_count = 1000
+
+pub type CalibrationFailure = backward | too_little_current | no_fit
+
+pub CalibrationFailure is Shown {
+  fn text(self) -> Text {
+    match self {
+      :backward => "the current reads backward: check which way round the sensor is wired"
+      :too_little_current =>
+        "too little current flowed: check the supply and the wiring, or raise the test command"
+      :no_fit =>
+        "the readings don't fit a dead time: check that the shaft is held still, and that the "
+          + "sensor and the supply aren't at their limits"
+    }
+  }
+}
+
+// The readings that one stage counted.
+pub type Counted = List<Milliamps> where 1 <= it.size <= max_count
+
+pub data Stages {
+  zero: Counted,
+  half: Counted,
+  full: Counted,
+  minus_half: Counted,
+  minus_full: Counted,
+}
+  where half.size == zero.size
+    and full.size == zero.size
+    and minus_half.size == zero.size
+    and minus_full.size == zero.size
+
+// Returns the readings' mean, to the nearest milliamp, with a tie toward zero.
+pub fn offset_of(zero: Counted) -> Milliamps {
+  Int(total(zero, 0).div_round(zero.size, :half_down) else never)
+}
+
+// Returns the settings that the stages of a calibration with this test command call for.
+pub fn fit(settings: Settings, command: Duty, stages: Stages) -> Settings fails CalibrationFailure {
+  offset = offset_of(stages.zero)
+  band = max(i128(settings.band), 2 * furthest(stages.zero, offset))
+
+  // Every stage has the same count, so totals stand in for the means, and nothing is rounded.
+  margin = band * stages.zero.size
+  zero = total(stages.zero, offset)
+  half = total(stages.half, offset)
+  full = total(stages.full, offset)
+  minus_half = total(stages.minus_half, offset)
+  minus_full = total(stages.minus_full, offset)
+
+  if full < -margin and minus_full > margin { fail :backward }
+
+  gains = [half - zero, full - half, zero - minus_half, minus_half - minus_full]
+  if gains.any(gain => gain <= margin) { fail :too_little_current }
+
+  dead_time = dead_time_of(
+    Swing { ticks: ticks_across(command / 2, settings.period), current: half - minus_half },
+    Swing { ticks: ticks_across(command, settings.period), current: full - minus_full },
+  )
+
+  if dead_time < 0 { fail :no_fit }
+  Settings { period: settings.period, dead_time: u32(dead_time), band: u32(band), offset }
+}
+
+// Adds up the currents that the readings stand for.
+fn total(readings: Counted, offset: Milliamps) -> i128 {
+  readings.sum(reading => i128(reading) - offset)
+}
+
+fn furthest(readings: Counted, offset: Milliamps) -> i128 {
+  var distance: i128 = 0
+  for reading in readings { distance = max(distance, (i128(reading) - offset).abs()) }
+  distance
+}
+
+// The difference between a command's stage and its opposite's, in compare value and total current.
+type Swing { ticks: Int, current: i128 }
+
+fn ticks_across(command: Duty, period: u32) -> Int {
+  Int(duty.to_compare(command, period)) - duty.to_compare(-command, period)
+}
+
+// Rounds to the nearest tick. A tie goes down even below zero, which `:half_down` wouldn't do.
+fn dead_time_of(half: Swing, full: Swing) -> i128 {
+  gain = full.current - half.current
+  (half.ticks * full.current - full.ticks * half.current + gain - 1).floor_div(2 * gain)
+}
