@@ -57,8 +57,20 @@ test "a gain from zero starts at the first stage's exact mean, and not at the of
   expect fit(guess, 200_000, Stages { ..stages, half: [25, 26] }) fails :too_little_current
 }
 
-test "each way that a fit fails says what to check" {
-  for failure in [CalibrationFailure.backward, :too_little_current, :no_fit] {
-    expect "{failure}".contains(": check ")
-  }
+test "each failure has its own text, which says what to check" {
+  failures: List<CalibrationFailure> = [
+    :bad_command,
+    :bad_count,
+    :over_limit,
+    :sensor(:failed),
+    :timer(:failed),
+    :canceled,
+    :timed_out,
+    :backward,
+    :too_little_current,
+    :no_fit,
+  ]
+  texts = failures.map(failure => "{failure}")
+  expect texts.all(text => text.contains(": check "))
+  expect Set.of(texts).size == failures.size
 }

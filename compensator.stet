@@ -60,7 +60,8 @@ pub type Compensator {
   claim if @correction > 0 { @direction is :forward }
   claim if @correction < 0 { @direction is :reverse }
   claim if @is_driven { @direction is not :unknown }
-  claim every method { @settings == old @settings }
+  claim every method { @settings.period == (old @settings).period }
+  claim every method except [adopt] { @settings == old @settings }
 
   // Without a reading, nothing may turn or drive the direction, or add to the correction.
   claim every method except [correct] {
@@ -170,4 +171,12 @@ pub fn Compensator.drop_correction(edit self) {
   claim @is_driven == old @is_driven
 
   @correction = 0
+}
+
+// Takes on a calibration's settings. A correction that was held belongs to the old dead time.
+internal fn Compensator.adopt(edit self, settings: Settings) {
+  proved require settings.period == @settings.period
+
+  @drop_correction()
+  @settings = settings
 }

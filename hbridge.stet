@@ -5,6 +5,7 @@ pub module
 must not panic
 
 import tasks
+import ./calibration { Counted, Stages }
 import ./compensator
 import ./duty
 
@@ -15,6 +16,8 @@ pub type Direction = compensator.Direction
 pub type Settings = compensator.Settings
 pub type DeadTimeTooLong = compensator.DeadTimeTooLong
 pub type Compensator = compensator.Compensator
+pub type CalibrationPlan = calibration.CalibrationPlan
+pub type CalibrationFailure = calibration.CalibrationFailure
 
 // The operations of these ports may wait, so that a provider can use a device file. They have no
 // `reads` or `writes` verbs, because a package that calls such an operation can only be added as
@@ -60,8 +63,10 @@ pub unique type Driver {
   claim every method {
     @timer == old @timer
       and @sensor == old @sensor
-      and @compensator.settings == old @compensator.settings
+      and @compensator.settings.period == (old @compensator).settings.period
   }
+
+  claim every method except [calibrate] { @compensator.settings == old @compensator.settings }
 
   // Only a step has a reading, so nothing else may turn or drive the direction, or add to the
   // correction.
@@ -181,6 +186,62 @@ pub fn Driver.stop(edit self) fails Fault uses PwmTimer {
   claim @compensator.correction == 0 and @compensator.direction == old @compensator.direction
 
   as_cleanup(() => @write_uncorrected(0))
+}
+
+// Measures the sensor's offset, the band and the dead time, while the shaft is held still. Returns
+// the new settings, which the driver uses from its next step. Unless the plan is refused, it ends
+// as a stop does, however it went.
+pub fn Driver.calibrate(edit self, plan: CalibrationPlan) -> Settings fails CalibrationFailure
+    uses CurrentSensor, PwmTimer, tasks {
+  if plan.command <= 0 { fail :bad_command }
+  if not (1 <= plan.count <= calibration.max_count) { fail :bad_count }
+
+  stages = @run_stages(plan) catch failure {
+    @end_calibration()
+    fail failure
+  }
+
+  @end_calibration()
+  settings = calibration.fit(@compensator.settings, plan.command, stages)
+  @compensator.adopt(settings)
+  settings
+}
+
+fn Driver.run_stages(edit self, plan: CalibrationPlan) -> Stages fails CalibrationFailure {
+  zero = @run_stage(plan, 0, @compensator.settings.offset)
+  offset = calibration.offset_of(zero)
+  half = @run_stage(plan, plan.command / 2, offset)
+  full = @run_stage(plan, plan.command, offset)
+  minus_half = @run_stage(plan, -plan.command / 2, offset)
+  minus_full = @run_stage(plan, -plan.command, offset)
+  Stages { zero, half, full, minus_half, minus_full }
+}
+
+// Holds one command, and returns the readings that came after the current had time to settle.
+fn Driver.run_stage(edit self, plan: CalibrationPlan, command: Duty, offset: Milliamps) -> Counted
+    fails CalibrationFailure {
+  @write_uncorrected(command) catch fault { fail failure_of(fault) }
+
+  var counted = List<Milliamps>()
+  for index in 0..2 * plan.count {
+    _ = tasks.sleep(plan.pause)
+    reading = read_current(@sensor) catch fault { fail failure_of(fault) }
+    if (i128(reading) - offset).abs() > plan.limit { fail :over_limit }
+    if index >= plan.count { counted.push(reading) }
+  }
+
+  counted
+}
+
+fn Driver.end_calibration(edit self) fails CalibrationFailure {
+  @stop() catch fault { fail failure_of(fault) }
+}
+
+fn failure_of(fault: Fault) -> CalibrationFailure {
+  match fault {
+    :sensor(cause) => :sensor(cause)
+    :timer(cause) => :timer(cause)
+  }
 }
 
 // Past the caller's deadline, only a cleanup can still write. A cancel is left to refuse the write,

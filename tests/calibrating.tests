@@ -1,0 +1,169 @@
+// What a calibration writes, returns and leaves behind, with scripted readings.
+
+import hbridge {
+  CalibrationFailure, CalibrationPlan, CurrentSensor, Driver, Duty, Milliamps, PwmTimer, Settings,
+}
+
+with hbridge
+
+const timer: Path = "/dev/pwm0"
+const sensor: Path = "/dev/adc0"
+const guess = Settings { period: 1000, dead_time: 5, band: 25 }
+const plan = CalibrationPlan { command: 200_000, limit: 2000, count: 2, pause: 10ms }
+const all_six: List<u32> = [500, 550, 600, 450, 400, 500]
+
+// A motor with a dead time of 20, whose sensor reads 60 mA high.
+const measured = Settings { period: 1000, dead_time: 20, band: 25, offset: 60 }
+
+const readings: List<Milliamps> = [400, 90, 58, 63]
+  + [300, 400, 418, 422]
+  + [900, 1000, 1020, 1020]
+  + [0, -200, -300, -300]
+  + [-700, -880, -900, -900]
+
+// Scripts a stage of four equal readings for each level.
+fn script_steady(levels: [Milliamps]) {
+  for level in levels { CurrentSensor.script(sensor, [level; 4]) }
+}
+
+// Runs a cycle for each command, in percent, with its reading, and returns what they wrote.
+fn run(edit driver: Driver, cycles: [(Int, Milliamps)]) -> List<u32> {
+  cycles.map(((percent, reading)) => {
+    CurrentSensor.script(sensor, [reading])
+    driver.step(Duty(percent * 10_000))
+  })
+}
+
+test "a calibration returns new settings, and the next step uses them" {
+  var driver = Driver(timer, sensor, guess)
+  CurrentSensor.script(sensor, readings)
+  expect driver.calibrate(plan) == measured
+  expect PwmTimer.written(timer) == all_six
+  expect driver.compensator.direction == :unknown
+  expect run(edit driver, [(10, 85), (10, 86)]) == [550, 570]
+}
+
+test "a noisy sensor that reads low widens the band" {
+  var driver = Driver(timer, sensor, guess)
+  CurrentSensor.script(sensor, [0, 0, -41, -80])
+  script_steady([306, 906, -426, -1026])
+  expect driver.calibrate(plan) == Settings { period: 1000, dead_time: 19, band: 40, offset: -60 }
+}
+
+test "a reading may be at the limit, and one that's over it ends the calibration at once" {
+  var driver = Driver(timer, sensor, guess)
+  CurrentSensor.script(sensor, readings)
+  expect driver.calibrate(CalibrationPlan { ..plan, limit: 959 }) fails :over_limit
+  expect PwmTimer.written(timer) == [500, 550, 600, 500]
+  expect CurrentSensor.unread(sensor) == 9
+  expect driver.compensator.settings == guess
+
+  var other = Driver("/dev/pwm1", "/dev/adc1", guess)
+  CurrentSensor.script("/dev/adc1", readings)
+  expect other.calibrate(CalibrationPlan { ..plan, limit: 960 }) == measured
+}
+
+test "the first stage's limit is from the old offset, even for a reading that isn't counted" {
+  settings = Settings { ..guess, offset: 5000 }
+  var driver = Driver(timer, sensor, settings)
+  CurrentSensor.script(sensor, [3000, each(2999, 7001, Int.min_value(), Int.max_value())])
+  expect driver.calibrate(plan) fails :over_limit
+  expect PwmTimer.written(timer) == [500, 500]
+  expect driver.compensator.settings == settings
+}
+
+test "readings that make no sense fail after all five stages, and change no setting" {
+  (levels, failure) = each(
+    ([0, -360, -960, 360, 960], CalibrationFailure.backward),
+    ([0, 25, 960, -360, -960], CalibrationFailure.too_little_current),
+    ([0, 360, 960, -360, -385], CalibrationFailure.too_little_current),
+    ([0, 500, 700, -500, -700], CalibrationFailure.no_fit),
+  )
+
+  var driver = Driver(timer, sensor, guess)
+  script_steady(levels)
+  expect driver.calibrate(plan) fails reported and reported == failure
+  expect PwmTimer.written(timer) == all_six
+  expect driver.compensator.settings == guess
+}
+
+test "a bridge with no dead time is found to have none" {
+  var driver = Driver(timer, sensor, guess)
+  script_steady([0, 600, 1200, -600, -1200])
+  expect driver.calibrate(plan) == Settings { ..guess, dead_time: 0 }
+}
+
+test "a read that fails ends the calibration as a sensor fault" {
+  var driver = Driver(timer, sensor, guess)
+  CurrentSensor.script(sensor, readings[..4])
+  CurrentSensor.script_failure(sensor)
+  expect driver.calibrate(plan) fails :sensor(:failed)
+  expect PwmTimer.written(timer) == [500, 550, 500]
+  expect driver.compensator.settings == guess
+}
+
+// Refuses one write, by its position, and records the others.
+type FlakyTimer { failing: Int, writes: Int = 0, accepted: List<u32> = [] }
+
+FlakyTimer is PwmTimer {
+  fn write_compare(edit self, _device: Path, compare: u32) -> PwmTimer.write_compare {
+    @writes += 1
+    if @writes == @failing { return :failed }
+    @accepted.push(compare)
+    :done
+  }
+}
+
+test "a write that fails, even the last, ends the calibration as a timer fault" {
+  failing = each(1..=6)
+  var driver = Driver(timer, sensor, guess), flaky = FlakyTimer { failing }
+  CurrentSensor.script(sensor, readings)
+  with PwmTimer = edit flaky { expect driver.calibrate(plan) fails :timer(:failed) }
+  expect flaky.accepted == if failing == 6 { all_six[..5] } else { all_six[..failing - 1] + [500] }
+  expect driver.compensator.settings == guess
+}
+
+test "if the closing write fails, its fault is reported in place of any other failure" {
+  (levels, failing) = each(([0, 5000], 3), ([0, -360, -960, 360, 960], 6))
+  var driver = Driver(timer, sensor, guess), flaky = FlakyTimer { failing }
+  script_steady(levels)
+  with PwmTimer = edit flaky { expect driver.calibrate(plan) fails :timer(:failed) }
+}
+
+test "a bad command or count is refused, and nothing is touched" {
+  var driver = Driver(timer, sensor, guess)
+  expect run(edit driver, [(10, 300)]) == [555]
+  expect driver.calibrate(CalibrationPlan { ..plan, command: each(0, -200_000) }) fails :bad_command
+  expect driver.calibrate(CalibrationPlan { ..plan, count: each(0, 1001) }) fails :bad_count
+  expect CurrentSensor.read_current.calls.size == 1 and PwmTimer.write_compare.calls.size == 1
+  expect run(edit driver, [(10, 10)]) == [555]
+}
+
+test "a calibration drops the correction, and leaves the direction driven" {
+  var driver = Driver(timer, sensor, guess)
+  expect run(edit driver, [(10, 300)]) == [555]
+  CurrentSensor.script(sensor, readings)
+  expect driver.calibrate(plan) == measured
+  expect driver.compensator.direction == :forward and driver.compensator.is_driven
+  expect run(edit driver, [(10, 70), (10, 300), (-10, 70)]) == [550, 570, 450]
+}
+
+test "the largest plan and the most extreme readings don't overflow" {
+  most = 0xffff_ffff
+  offset = each(Int.min_value() + most, Int.max_value() - most)
+  settings = Settings { period: 0xffff_ffff, dead_time: 0, band: 0, offset }
+  var driver = Driver(timer, sensor, settings)
+  for current in [0, 1, most, -1, -most] {
+    CurrentSensor.script(sensor, List.filled(2000, offset + current))
+  }
+
+  largest = CalibrationPlan {
+    command: hbridge.full_duty,
+    limit: 0xffff_ffff,
+    count: 1000,
+    pause: 1h,
+  }
+
+  expect driver.calibrate(largest) == Settings { ..settings, dead_time: 0x3fff_ffff }
+  expect CurrentSensor.unread(sensor) == 0
+}
