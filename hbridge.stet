@@ -202,6 +202,7 @@ pub fn Driver.calibrate(edit self, plan: CalibrationPlan) -> Settings fails Cali
   }
 
   @end_calibration()
+  fail_if_interrupted()
   settings = calibration.fit(@compensator.settings, plan.command, stages)
   @compensator.adopt(settings)
   settings
@@ -220,12 +221,13 @@ fn Driver.run_stages(edit self, plan: CalibrationPlan) -> Stages fails Calibrati
 // Holds one command, and returns the readings that came after the current had time to settle.
 fn Driver.run_stage(edit self, plan: CalibrationPlan, command: Duty, offset: Milliamps) -> Counted
     fails CalibrationFailure {
-  @write_uncorrected(command) catch fault { fail failure_of(fault) }
+  fail_if_interrupted()
+  @write_uncorrected(command) catch fault { fail stage_failure(fault) }
 
   var counted = List<Milliamps>()
   for index in 0..2 * plan.count {
-    _ = tasks.sleep(plan.pause)
-    reading = read_current(@sensor) catch fault { fail failure_of(fault) }
+    if tasks.sleep(plan.pause) is not :woke { fail interruption() else :canceled }
+    reading = read_current(@sensor) catch fault { fail stage_failure(fault) }
     if (i128(reading) - offset).abs() > plan.limit { fail :over_limit }
     if index >= plan.count { counted.push(reading) }
   }
@@ -235,6 +237,24 @@ fn Driver.run_stage(edit self, plan: CalibrationPlan, command: Duty, offset: Mil
 
 fn Driver.end_calibration(edit self) fails CalibrationFailure {
   @stop() catch fault { fail failure_of(fault) }
+}
+
+fn interruption() -> CalibrationFailure? {
+  if try tasks.cancel_reason() is :timed_out { :timed_out } else { :canceled }
+}
+
+// It asks the task, since a device may answer as usual after a cancel or a deadline.
+fn fail_if_interrupted() fails CalibrationFailure {
+  if interruption() is some(failure) { fail failure }
+}
+
+// A device isn't blamed for a call that a cancel or a deadline cut short.
+fn stage_failure(fault: Fault) -> CalibrationFailure {
+  match fault {
+    :sensor(:timed_out | :canceled) | :timer(:timed_out | :canceled) =>
+      interruption() else failure_of(fault)
+    else => failure_of(fault)
+  }
 }
 
 fn failure_of(fault: Fault) -> CalibrationFailure {

@@ -1,0 +1,162 @@
+// Runs a calibration on the test's clock, under real deadlines and cancels.
+
+import hbridge {
+  CalibrationFailure, CalibrationPlan, CurrentSensor, Driver, Milliamps, PwmTimer, Settings,
+}
+import sim
+import tasks
+
+with hbridge
+
+const timer: Path = "/dev/pwm0"
+const sensor: Path = "/dev/adc0"
+const guess = Settings { period: 1000, dead_time: 5, band: 25 }
+const plan = CalibrationPlan { command: 200_000, limit: 2000, count: 2, pause: 10ms }
+const stage_compares: List<u32> = [500, 550, 600, 450, 400]
+
+const readings: List<Milliamps> = [400, 90, 58, 63]
+  + [300, 400, 418, 422]
+  + [900, 1000, 1020, 1020]
+  + [0, -200, -300, -300]
+  + [-700, -880, -900, -900]
+
+table Interruption | failure: CalibrationFailure {
+  deadline         | :timed_out
+  cancel           | :canceled
+}
+
+// Calibrates with an interruption after some time, and returns why it failed.
+fn interrupted(
+  edit driver: Driver,
+  interruption: Interruption,
+  time: Duration,
+) -> CalibrationFailure? {
+  sim.set_max_delay(0ms)
+  _ = match interruption {
+    :deadline => tasks.limit_waits(time, () => driver.calibrate(plan))
+    :cancel => tasks.cancel_when(() => driver.calibrate(plan), () => { _ = tasks.sleep(time) })
+  } catch failure {
+    return failure
+  }
+
+  none
+}
+
+test "a calibration pauses before each reading, and nowhere else" {
+  sim.set_max_delay(0ms)
+  var driver = Driver(timer, sensor, guess)
+  CurrentSensor.script(sensor, readings)
+  start = Clock.monotonic()
+  expect driver.calibrate(plan) succeeds
+  expect Clock.monotonic() - start == 200ms
+}
+
+test "a cancel or a deadline during any pause ends it at once, with the midpoint" {
+  interruption = each(Interruption.all)
+  pauses = each(0..20)
+  time = 10ms * pauses + 5ms
+  var driver = Driver(timer, sensor, guess)
+  CurrentSensor.script(sensor, readings)
+
+  start = Clock.monotonic()
+  expect interrupted(edit driver, interruption, time) == some(interruption.failure)
+  expect Clock.monotonic() - start == time
+  expect CurrentSensor.read_current.calls.size == pauses
+  expect PwmTimer.written(timer) == stage_compares[..pauses / 4 + 1] + [500]
+  expect driver.compensator.settings == guess
+}
+
+test "after 95 ms, the timer has had three stages and then the midpoint" {
+  var driver = Driver(timer, sensor, guess)
+  CurrentSensor.script(sensor, readings)
+  expect interrupted(edit driver, each(Interruption.all), 95ms) is not none
+  expect PwmTimer.written(timer) == [500, 550, 600, 500]
+}
+
+test "with no time at all, no stage starts and the motor is still stopped" {
+  var driver = Driver(timer, sensor, guess)
+  expect interrupted(edit driver, :deadline, 0s) == some(:timed_out)
+  expect PwmTimer.written(timer) == [500]
+}
+
+// One of its calls takes a second. If that's interrupted, it answers as usual if it's stubborn.
+type SlowBoard {
+  slow_read: Int? = none,
+  slow_write: Int? = none,
+  is_stubborn: Bool,
+  reads: Int = 0,
+  written: List<u32> = [],
+}
+
+fn SlowBoard.finishes(self) -> Bool {
+  if not @is_stubborn { return tasks.sleep(1s) is :woke }
+  _ = tasks.uncanceled(forever, () => tasks.sleep(1s))
+  true
+}
+
+SlowBoard is CurrentSensor {
+  fn read_current(edit self, _device: Path) -> CurrentSensor.read_current {
+    if @slow_read == some(@reads) and not @finishes() { return :canceled }
+    @reads += 1
+    :milliamps(readings[@reads - 1])
+  }
+}
+
+SlowBoard is PwmTimer {
+  fn write_compare(edit self, _device: Path, compare: u32) -> PwmTimer.write_compare {
+    @written.push(compare)
+    if @slow_write == some(@written.size - 1) and not @finishes() { :canceled } else { :done }
+  }
+}
+
+test "an interruption during any read starts no further stage, even if the reading comes" {
+  interruption = each(Interruption.all)
+  slow = each(0..20)
+  var driver = Driver(timer, sensor, guess)
+  var board = SlowBoard { slow_read: slow, is_stubborn: each(false, true) }
+  with PwmTimer, CurrentSensor = edit board {
+    expect interrupted(edit driver, interruption, 500ms) == some(interruption.failure)
+  }
+
+  expect board.reads == if board.is_stubborn { slow + 1 } else { slow }
+  expect board.written == stage_compares[..slow / 4 + 1] + [500]
+  expect driver.compensator.settings == guess
+}
+
+test "an interruption during any write fails it, even during the closing one" {
+  interruption = each(Interruption.all)
+  slow = each(0..6)
+  var driver = Driver(timer, sensor, guess)
+  var board = SlowBoard { slow_write: slow, is_stubborn: each(false, true) }
+  with PwmTimer, CurrentSensor = edit board {
+    expect interrupted(edit driver, interruption, 500ms) == some(interruption.failure)
+  }
+
+  expect board.reads == 4 * slow
+  expect board.written == stage_compares.first_items(slow + 1) + [500]
+  expect driver.compensator.settings == guess
+}
+
+test "a device that times out by itself is still blamed" {
+  var driver = Driver(timer, sensor, guess)
+  CurrentSensor.read_current.answer_next(:timed_out)
+  expect driver.calibrate(plan) fails :sensor(:timed_out)
+  PwmTimer.write_compare.answer_next(:timed_out)
+  expect driver.calibrate(plan) fails :timer(:timed_out)
+}
+
+fn calibrate_motor(own_timer: Path, own_sensor: Path) -> Settings {
+  var driver = Driver(own_timer, own_sensor, guess)
+  driver.calibrate(plan)
+}
+
+test "two motors can be calibrated at the same time" {
+  CurrentSensor.script(sensor, readings)
+  CurrentSensor.script("/dev/adc1", readings.map(reading => reading - 100))
+  (first, second) =
+    tasks.all(() => calibrate_motor(timer, sensor), () => calibrate_motor("/dev/pwm1", "/dev/adc1"))
+  expect first == Settings { ..guess, dead_time: 20, offset: 60 }
+  expect second == Settings { ..guess, dead_time: 20, offset: -39 }
+  expect PwmTimer.written(timer) == stage_compares + [500]
+  expect PwmTimer.written("/dev/pwm1") == stage_compares + [500]
+}
