@@ -1,7 +1,7 @@
 // Drives a simulated motor with small commands, and prints the voltage that it really gets, without
-// the correction and with it.
+// the correction and with it. Then it calibrates a driver whose settings were guessed.
 
-import hbridge { CurrentSensor, Driver, Duty, PwmTimer, Settings }
+import hbridge { CalibrationPlan, CurrentSensor, Driver, Duty, Milliamps, PwmTimer, Settings }
 
 const board = Settings { period: 1000, dead_time: 20, band: 25 }
 const supply_volts = 12.0
@@ -10,29 +10,35 @@ const winding_ohms = 2.0
 // Below this current, the ripple crosses zero in each period and the dead time's effect fades.
 const ripple_amps = 0.02
 
-// A bridge and a motor whose shaft is held still. Each write runs it for one cycle.
-type Bench { volts: F64 = 0.0, amps: F64 = 0.0 }
+// This sensor reads high, and the guess allows for none of that. Its dead time is too long as well.
+const high_by: Milliamps = 30
+const guess = Settings { ..board, dead_time: 23 }
+
+// A bridge and a motor whose shaft is held still. Each read first runs it for one cycle, so it
+// needs no real time to settle.
+type Bench { offset: Milliamps, compare: u32 = board.period / 2, volts: F64 = 0.0, amps: F64 = 0.0 }
 
 Bench is PwmTimer {
   fn write_compare(edit self, _device: Path, compare: u32) -> PwmTimer.write_compare {
-    lost_ticks = F64(board.dead_time) * (@amps / ripple_amps).clamp(-1.0, 1.0)
-    @volts = supply_volts * (2.0 * (F64(compare) - lost_ticks) / F64(board.period) - 1.0)
-
-    // The winding's inductance lets the current move only part of the way in a cycle.
-    @amps += 0.05 * (@volts / winding_ohms - @amps)
+    @compare = compare
     :done
   }
 }
 
 Bench is CurrentSensor {
-  fn read_current(self, _device: Path) -> CurrentSensor.read_current {
-    :milliamps((@amps * 1000.0).round().to_int() else return :failed)
+  fn read_current(edit self, _device: Path) -> CurrentSensor.read_current {
+    lost_ticks = F64(board.dead_time) * (@amps / ripple_amps).clamp(-1.0, 1.0)
+    @volts = supply_volts * (2.0 * (F64(@compare) - lost_ticks) / F64(board.period) - 1.0)
+
+    // The winding's inductance lets the current move only part of the way in a cycle.
+    @amps += 0.05 * (@volts / winding_ohms - @amps)
+    :milliamps((@amps * 1000.0 + F64(@offset)).round().to_int() else return :failed)
   }
 }
 
 // Holds each command until the current has settled, and returns the voltage at the end.
-fn settled_volts(settings: Settings, commands: [Duty]) -> F64 {
-  var bench = Bench {}, driver = Driver("/dev/pwm0", "/dev/adc0", settings)
+fn settled_volts(settings: Settings, commands: [Duty], offset: Milliamps = 0) -> F64 {
+  var bench = Bench { offset }, driver = Driver("/dev/pwm0", "/dev/adc0", settings)
   with PwmTimer, CurrentSensor = edit bench {
     for command in commands {
       for _ in 0..200 { _ = driver.step(command) }
@@ -42,9 +48,16 @@ fn settled_volts(settings: Settings, commands: [Duty]) -> F64 {
   bench.volts
 }
 
+fn calibrated(count: Int) -> Settings {
+  var bench = Bench { offset: high_by }, driver = Driver("/dev/pwm0", "/dev/adc0", guess)
+  with PwmTimer, CurrentSensor = edit bench {
+    driver.calibrate(CalibrationPlan { command: 200_000, limit: 2000, count, pause: 0s })
+  }
+}
+
 fn column(volts: F64) -> Text { "{volts.to_fixed(2)} V".pad_start(13) }
 
-fn main() {
+fn show_correction() {
   // A driver that's told of no dead time corrects nothing.
   uncorrected = Settings { ..board, dead_time: 0 }
 
@@ -60,4 +73,31 @@ fn main() {
         + column(settled_volts(board, [command]))
     )
   }
+}
+
+fn describe(settings: Settings) -> Text {
+  "offset {settings.offset} mA, band {settings.band} mA, dead time {settings.dead_time} ticks"
+}
+
+fn show_calibration() {
+  measured = calibrated(200)
+  Console.print("With a sensor that reads {high_by} mA high:")
+  Console.print("     guessed: {describe(guess)}")
+  Console.print("  calibrated: {describe(measured)}")
+  Console.print("")
+  Console.print("       wanted      guessed   calibrated")
+  for percent in [6, 0, -6] {
+    command = Duty(percent * hbridge.full_duty / 100)
+    Console.print(
+      column(supply_volts * F64(percent) / 100.0)
+        + column(settled_volts(guess, [command], high_by))
+        + column(settled_volts(measured, [command], high_by))
+    )
+  }
+}
+
+fn main() {
+  show_correction()
+  Console.print("")
+  show_calibration()
 }

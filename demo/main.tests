@@ -17,3 +17,23 @@ test "a gentle reversal gets the voltage that's wanted" {
   expect settled_volts(board, [100_000, -80_000]).to_fixed(2) == "-0.96"
   expect settled_volts(board, [-100_000, 80_000]).to_fixed(2) == "0.96"
 }
+
+test "a sensor that reads high stalls the motor until it's calibrated" {
+  var stdout = FakeStdout.new()
+  code = with Console = edit stdout, Log = FakeLog.new() { main() }
+  expect code == 0
+  expect stdout.out.utf8_lossy().lines()[12..].map(line => line.words().list().join(" ")) == [
+    "With a sensor that reads 30 mA high:",
+    "guessed: offset 0 mA, band 25 mA, dead time 23 ticks",
+    "calibrated: offset 30 mA, band 25 mA, dead time 20 ticks",
+    "",
+    "wanted guessed calibrated",
+    "0.72 V 0.79 V 0.72 V",
+    "0.00 V 0.07 V 0.00 V",
+    "-0.72 V -0.01 V -0.72 V",
+  ]
+}
+
+test "too little settling makes the dead time too long" {
+  expect [20, 50, 100].map(count => calibrated(count).dead_time) == [29, 21, 20]
+}
