@@ -70,28 +70,53 @@ pub data Stages {
     and minus_half.size == zero.size
     and minus_full.size == zero.size
 
+pub spec fn is_within(readings: [Milliamps], offset: Int, distance: Int) -> Bool {
+  every reading in readings { offset - distance <= reading <= offset + distance }
+}
+
 // Returns the readings' mean, to the nearest milliamp, with a tie toward zero.
 pub fn offset_of(zero: Counted) -> Milliamps {
-  Int(total(zero, 0).div_round(zero.size, :half_down) else never)
+  spec sum = zero.sum()
+
+  claim 2 * (result * zero.size - sum).abs() <= zero.size
+  claim if 2 * (result * zero.size - sum).abs() == zero.size {
+    result.abs() * zero.size < sum.abs()
+  }
+
+  Int(total(zero).div_round(zero.size, :half_down) else never)
 }
 
 // Returns the settings that the stages of a calibration with this test command call for.
 pub fn fit(settings: Settings, command: Duty, stages: Stages) -> Settings fails CalibrationFailure {
+  proved require command > 0 and settings.period > 0
+
+  // The current limit sees to this, so a band that the current has cleared always fits in a u32.
+  proved require is_within(stages.full, offset_of(stages.zero), u32.max_value())
+
+  claim if succeeds {
+    result.period == settings.period and 2 * result.dead_time < result.period
+  }
+
   offset = offset_of(stages.zero)
   band = max(i128(settings.band), 2 * furthest(stages.zero, offset))
 
   // Every stage has the same count, so totals stand in for the means, and nothing is rounded.
-  margin = band * stages.zero.size
-  zero = total(stages.zero, offset)
-  half = total(stages.half, offset)
-  full = total(stages.full, offset)
-  minus_half = total(stages.minus_half, offset)
-  minus_full = total(stages.minus_full, offset)
+  count = stages.zero.size
+  margin = band * count
+  zero = total(stages.zero)
+  half = total(stages.half)
+  full = total(stages.full)
+  minus_half = total(stages.minus_half)
+  minus_full = total(stages.minus_full)
 
-  if full < -margin and minus_full > margin { fail :backward }
+  no_current = i128(offset) * count
+  if full < no_current - margin and minus_full > no_current + margin { fail :backward }
 
-  gains = [half - zero, full - half, zero - minus_half, minus_half - minus_full]
-  if gains.any(gain => gain <= margin) { fail :too_little_current }
+  least_gain = min(min(half - zero, full - half), min(zero - minus_half, minus_half - minus_full))
+  if least_gain <= margin { fail :too_little_current }
+
+  prove stages.full.sum() <= count * (offset + u32.max_value())
+  prove band <= u32.max_value()
 
   dead_time = dead_time_of(
     Swing { ticks: ticks_across(command / 2, settings.period), current: half - minus_half },
@@ -102,15 +127,18 @@ pub fn fit(settings: Settings, command: Duty, stages: Stages) -> Settings fails 
   Settings { period: settings.period, dead_time: u32(dead_time), band: u32(band), offset }
 }
 
-// Adds up the currents that the readings stand for.
-fn total(readings: Counted, offset: Milliamps) -> i128 {
-  readings.sum(reading => i128(reading) - offset)
+fn total(readings: Counted) -> i128 {
+  claim result == readings.sum()
+  claim readings.size * Int.min_value() <= result <= readings.size * Int.max_value()
+
+  readings.sum(reading => i128(reading))
 }
 
 fn furthest(readings: Counted, offset: Milliamps) -> i128 {
-  var distance: i128 = 0
-  for reading in readings { distance = max(distance, (i128(reading) - offset).abs()) }
-  distance
+  claim is_within(readings, offset, result)
+  claim any reading in readings { (reading - offset).abs() == result }
+
+  readings.map(reading => (i128(reading) - offset).abs()).max() else never
 }
 
 // The difference between a command's stage and its opposite's, in compare value and total current.
@@ -122,6 +150,15 @@ fn ticks_across(command: Duty, period: u32) -> Int {
 
 // Rounds to the nearest tick. A tie goes down even below zero, which `:half_down` wouldn't do.
 fn dead_time_of(half: Swing, full: Swing) -> i128 {
+  proved require 0 <= half.ticks <= full.ticks <= u32.max_value()
+  proved require 0 < half.current < full.current <= 1 << 74
+
+  spec rise = full.current - half.current
+  spec exact = half.ticks * full.current - full.ticks * half.current
+
+  claim (2 * result - 1) * rise < exact <= (2 * result + 1) * rise
+  claim 2 * result <= half.ticks
+
   gain = full.current - half.current
   (half.ticks * full.current - full.ticks * half.current + gain - 1).floor_div(2 * gain)
 }

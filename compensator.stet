@@ -56,6 +56,7 @@ pub type Compensator {
   // The ticks that were last added to the compare value. It's negative if they were subtracted.
   pub readonly correction: Int,
 }
+  claim 2 * @settings.dead_time < @settings.period
   claim @correction.abs() <= @settings.dead_time
   claim if @correction > 0 { @direction is :forward }
   claim if @correction < 0 { @direction is :reverse }
@@ -175,7 +176,7 @@ pub fn Compensator.drop_correction(edit self) {
 
 // Takes on a calibration's settings. A correction that was held belongs to the old dead time.
 internal fn Compensator.adopt(edit self, settings: Settings) {
-  proved require settings.period == @settings.period
+  proved require settings.period == @settings.period and 2 * settings.dead_time < settings.period
 
   @drop_correction()
   @settings = settings

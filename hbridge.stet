@@ -193,6 +193,38 @@ pub fn Driver.stop(edit self) fails Fault uses PwmTimer {
 // as a stop does, however it went.
 pub fn Driver.calibrate(edit self, plan: CalibrationPlan) -> Settings fails CalibrationFailure
     uses CurrentSensor, PwmTimer, tasks {
+  spec start = (old @compensator).settings
+  spec is_allowed = plan.command > 0 and 1 <= plan.count <= 1000
+
+  // A plan that's refused touches nothing.
+  claim (fails :bad_command or fails :bad_count) == not is_allowed
+  claim if not is_allowed {
+    @compensator == old @compensator
+      and PwmTimer.write_compare never called
+      and CurrentSensor.read_current never called
+  }
+
+  // It never drives harder than the test command, either way.
+  claim before CurrentSensor.read_current(device) { device == old @sensor }
+  claim before PwmTimer.write_compare(device, compare) {
+    device == old @timer
+      and duty.to_compare(-plan.command, start.period)
+        <= compare
+        <= duty.to_compare(plan.command, start.period)
+  }
+
+  // However it went, the midpoint is sent last, and it's reported if the timer didn't take that.
+  claim if is_allowed {
+    last PwmTimer.write_compare(_, compare) returned answer
+      and compare == start.period / 2
+      and (answer is :done or fails :timer(_))
+  }
+
+  claim if is_allowed { @compensator.correction == 0 }
+
+  claim @compensator.settings == if succeeds { result } else { start }
+  claim @compensator.settings.band >= start.band
+
   if plan.command <= 0 { fail :bad_command }
   if not (1 <= plan.count <= calibration.max_count) { fail :bad_count }
 
@@ -209,6 +241,8 @@ pub fn Driver.calibrate(edit self, plan: CalibrationPlan) -> Settings fails Cali
 }
 
 fn Driver.run_stages(edit self, plan: CalibrationPlan) -> Stages fails CalibrationFailure {
+  proved require 1 <= plan.count <= calibration.max_count
+
   zero = @run_stage(plan, 0, @compensator.settings.offset)
   offset = calibration.offset_of(zero)
   half = @run_stage(plan, plan.command / 2, offset)
@@ -221,11 +255,19 @@ fn Driver.run_stages(edit self, plan: CalibrationPlan) -> Stages fails Calibrati
 // Holds one command, and returns the readings that came after the current had time to settle.
 fn Driver.run_stage(edit self, plan: CalibrationPlan, command: Duty, offset: Milliamps) -> Counted
     fails CalibrationFailure {
+  proved require 1 <= plan.count <= calibration.max_count
+
+  claim if succeeds {
+    result.size == plan.count and calibration.is_within(result, offset, plan.limit)
+  }
+
   fail_if_interrupted()
   @write_uncorrected(command) catch fault { fail stage_failure(fault) }
 
   var counted = List<Milliamps>()
   for index in 0..2 * plan.count {
+    invariant counted.size == max(index - plan.count, 0)
+
     if tasks.sleep(plan.pause) is not :woke { fail interruption() else :canceled }
     reading = read_current(@sensor) catch fault { fail stage_failure(fault) }
     if (i128(reading) - offset).abs() > plan.limit { fail :over_limit }
