@@ -74,6 +74,11 @@ pub spec fn is_within(readings: [Milliamps], offset: Int, distance: Int) -> Bool
   every reading in readings { offset - distance <= reading <= offset + distance }
 }
 
+// Whether the second stage's mean is more than the band above the first's.
+spec fn gains(low: [Milliamps], high: [Milliamps], band: Int) -> Bool {
+  high.sum() - low.sum() > low.size * band
+}
+
 // Returns the readings' mean, to the nearest milliamp, with a tie toward zero.
 pub fn offset_of(zero: Counted) -> Milliamps {
   spec sum = zero.sum()
@@ -93,8 +98,40 @@ pub fn fit(settings: Settings, command: Duty, stages: Stages) -> Settings fails 
   // The current limit sees to this, so a band that the current has cleared always fits in a u32.
   proved require is_within(stages.full, offset_of(stages.zero), u32.max_value())
 
+  spec size = stages.zero.size
+  spec rest = offset_of(stages.zero)
+  spec width = max(settings.band, 2 * furthest(stages.zero, rest))
+  spec is_backward =
+    stages.full.sum() < size * (rest - width) and stages.minus_full.sum() > size * (rest + width)
+
+  spec is_enough = gains(stages.zero, stages.half, width)
+    and gains(stages.half, stages.full, width)
+    and gains(stages.minus_half, stages.zero, width)
+    and gains(stages.minus_full, stages.minus_half, width)
+
+  // Before it's rounded, the dead time is `top / (2 * (b - a))`.
+  spec a = stages.half.sum() - stages.minus_half.sum()
+  spec b = stages.full.sum() - stages.minus_full.sum()
+  spec period = settings.period
+  spec top = (duty.to_compare(command / 2, period) - duty.to_compare(-command / 2, period)) * b
+    - (duty.to_compare(command, period) - duty.to_compare(-command, period)) * a
+
+  claim (fails :backward) == is_backward
+  claim (fails :too_little_current) == (not is_backward and not is_enough)
+  claim succeeds == (is_enough and top > a - b)
+  claim if is_enough { succeeds or fails :no_fit }
+
   claim if succeeds {
-    result.period == settings.period and 2 * result.dead_time < result.period
+    result.offset == rest
+      and result.band == width
+      and (2 * result.dead_time - 1) * (b - a) < top <= (2 * result.dead_time + 1) * (b - a)
+  }
+
+  // The driver can use the result, and no counted reading of a motor at rest would be corrected.
+  claim if succeeds {
+    result.period == settings.period
+      and 2 * result.dead_time < result.period
+      and is_within(stages.zero, result.offset, result.band)
   }
 
   offset = offset_of(stages.zero)

@@ -178,6 +178,8 @@ pub fn Compensator.drop_correction(edit self) {
 internal fn Compensator.adopt(edit self, settings: Settings) {
   proved require settings.period == @settings.period and 2 * settings.dead_time < settings.period
 
+  claim @settings == settings and @correction == 0
+
   @drop_correction()
   @settings = settings
 }

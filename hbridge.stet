@@ -243,6 +243,10 @@ pub fn Driver.calibrate(edit self, plan: CalibrationPlan) -> Settings fails Cali
 fn Driver.run_stages(edit self, plan: CalibrationPlan) -> Stages fails CalibrationFailure {
   proved require 1 <= plan.count <= calibration.max_count
 
+  claim if succeeds {
+    calibration.is_within(result.full, calibration.offset_of(result.zero), plan.limit)
+  }
+
   zero = @run_stage(plan, 0, @compensator.settings.offset)
   offset = calibration.offset_of(zero)
   half = @run_stage(plan, plan.command / 2, offset)
