@@ -54,8 +54,10 @@ In every rule, the *current* is exactly the reading less the offset, however ext
   3. No fit: the rounded dead time is negative.
 - Once begun, it ends as a stop does. If that write fails, its fault replaces any other failure.
 - A cancel or a deadline fails it even before the first stage, or during the last reading or the
-  closing write. A read or a stage's write that it cuts short is reported as that cancel or
-  deadline, and not as the device's fault.
+  closing write. If a read or a stage's write then answers `:canceled` or `:timed_out`, the failure
+  is that cancel or deadline, and not the device's fault.
+- If a provider's panic or a limit ends an isolated task that's calibrating, the midpoint is still
+  written, provided that the ports were provided outside that task.
 
 ## Other rules
 - "The one last applied" is what really reached the compare value, after it was limited to the period.

@@ -193,6 +193,42 @@ pub fn Driver.stop(edit self) fails Fault uses PwmTimer {
 // as a stop does, however it went.
 pub fn Driver.calibrate(edit self, plan: CalibrationPlan) -> Settings fails CalibrationFailure
     uses CurrentSensor, PwmTimer, tasks {
+  claim @compensator.settings == if succeeds { result } else { old @compensator.settings }
+  claim @compensator.settings.band >= (old @compensator).settings.band
+
+  // A proof can't follow the backstop's write, so the claims about the devices are on `measure`.
+  claim never uses PwmTimer except [Driver.measure, stop_afresh]
+  claim never uses CurrentSensor except [Driver.measure]
+  claim Driver.measure.calls.size == 1
+  claim before Driver.measure(_, given) { given == plan }
+
+  backstop = Backstop { timer: @timer, sensor: @sensor, settings: @compensator.settings }
+  settings = @measure(plan) catch failure {
+    backstop.cancel_cleanup()
+    fail failure
+  }
+
+  backstop.cancel_cleanup()
+  @compensator.adopt(settings)
+  settings
+}
+
+// Stops the motor if a provider's panic, or a limit, ends an isolated task while it's calibrating.
+unique type Backstop { timer: Path, sensor: Path, settings: Settings }
+  cleanup stop_afresh(timer, sensor, settings)
+
+// The driver is lost with its task, so this makes another. No caller is left to tell of a fault.
+fn stop_afresh(timer: Path, sensor: Path, settings: Settings) {
+  claim before PwmTimer.write_compare(device, compare) {
+    device == timer and compare == settings.period / 2
+  }
+
+  var driver = Driver(timer, sensor, settings) catch _ { return }
+  driver.stop() catch _ {}
+}
+
+// Does all of a calibration, apart from taking on its settings.
+fn Driver.measure(edit self, plan: CalibrationPlan) -> Settings fails CalibrationFailure {
   spec start = (old @compensator).settings
   spec is_allowed = plan.command > 0 and 1 <= plan.count <= 1000
 
@@ -222,8 +258,11 @@ pub fn Driver.calibrate(edit self, plan: CalibrationPlan) -> Settings fails Cali
 
   claim if is_allowed { @compensator.correction == 0 }
 
-  claim @compensator.settings == if succeeds { result } else { start }
-  claim @compensator.settings.band >= start.band
+  claim if succeeds {
+    result.period == start.period
+      and 2 * result.dead_time < result.period
+      and result.band >= start.band
+  }
 
   if plan.command <= 0 { fail :bad_command }
   if not (1 <= plan.count <= calibration.max_count) { fail :bad_count }
@@ -235,9 +274,7 @@ pub fn Driver.calibrate(edit self, plan: CalibrationPlan) -> Settings fails Cali
 
   @end_calibration()
   fail_if_interrupted()
-  settings = calibration.fit(@compensator.settings, plan.command, stages)
-  @compensator.adopt(settings)
-  settings
+  calibration.fit(@compensator.settings, plan.command, stages)
 }
 
 fn Driver.run_stages(edit self, plan: CalibrationPlan) -> Stages fails CalibrationFailure {

@@ -160,3 +160,23 @@ test "two motors can be calibrated at the same time" {
   expect PwmTimer.written(timer) == stage_compares + [500]
   expect PwmTimer.written("/dev/pwm1") == stage_compares + [500]
 }
+
+// Reads no current, until the timer has had this many values.
+type PanickingSensor { writes: Int }
+
+PanickingSensor is CurrentSensor {
+  fn read_current(self, _device: Path) -> CurrentSensor.read_current {
+    if PwmTimer.written(timer).size == @writes { panic("the sensor's provider has a bug") }
+    :milliamps(0)
+  }
+}
+
+test "a provider that panics in any stage still leaves the midpoint as the last value" {
+  sim.allow_panics(1)
+  writes = each(1..=5)
+  with CurrentSensor = PanickingSensor { writes } {
+    expect tasks.isolated(() => calibrate_motor(timer, sensor)) fails tasks.StopReport { .. }
+  }
+
+  expect PwmTimer.written(timer) == stage_compares[..writes] + [500]
+}
