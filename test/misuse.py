@@ -21,6 +21,7 @@ fn main() {
 MISUSES = {
     "_ = copy driver": "unmet-trait",
     "_ = driver.compensator.correct(1, 5000)": "private-field",
+    "var alone = Compensator(settings); alone.adopt(settings)": "not-public",
     "driver.compensator = Compensator(settings)": "private-field",
 }
 

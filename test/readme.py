@@ -1,5 +1,5 @@
 #!/usr/bin/env python3
-"""Builds, tests and runs README.md's two examples, in a program that adds the package."""
+"""Builds, tests and runs README.md's control loop, in a program that adds the package."""
 
 import contextlib
 import os
@@ -9,11 +9,10 @@ import signal
 import subprocess
 import time
 
-from user_program import README, expect, from_readme, new_program
+from user_program import EXAMPLES, expect, from_readme, new_program
 
-examples = re.findall(r"^```stet\n(.*?)^```$", README, re.MULTILINE | re.DOTALL)
-expect(len(examples) == 2, f"README.md has {len(examples)} examples, and this script tries two")
-main, tests = examples
+expect(len(EXAMPLES) == 3, f"README.md has {len(EXAMPLES)} examples, and the scripts try three")
+main, _, tests = EXAMPLES  # calibration.py tries the second.
 devices = from_readme(r"`may edit (\S+)`")
 
 # What a terminal, a service manager or a limit sends to end a program.

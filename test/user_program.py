@@ -9,6 +9,7 @@ import tempfile
 
 PACKAGE = pathlib.Path(__file__).resolve().parent.parent
 README = (PACKAGE / "README.md").read_text()
+EXAMPLES = re.findall(r"^```stet\n(.*?)^```$", README, re.MULTILINE | re.DOTALL)
 
 
 def expect(condition, problem):
