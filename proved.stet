@@ -64,6 +64,8 @@ pub fn reversal_is_never_resisted(
 
   _ = compensator.correct(driving, reading)
   for (command, wandering) in cycles {
+    invariant compensator.is_driven and compensator.direction.sign() == driving.sign()
+
     compare = compensator.correct(command, wandering)
     is_reversed = command.sign() == -driving.sign()
     if is_reversed and compare != compensator.uncorrected(command) { return false }
