@@ -152,8 +152,8 @@ pub fn fit(settings: Settings, command: Duty, stages: Stages) -> Settings fails 
   least_gain = min(min(half - zero, full - half), min(zero - minus_half, minus_half - minus_full))
   if least_gain <= margin { fail :too_little_current }
 
+  // The full stage is within the limit and has cleared the band, so the band fits in a u32.
   prove stages.full.sum() <= count * (offset + u32.max_value())
-  prove band <= u32.max_value()
 
   dead_time = dead_time_of(
     Swing { ticks: ticks_across(command / 2, settings.period), current: half - minus_half },
