@@ -45,8 +45,8 @@ In every rule, the *current* is exactly the reading less the offset, however ext
 - The dead time is (A×b − B×a) / (2×(b − a)), to the nearest tick, with a tie going down. A is the
   second stage's compare value less the fourth's, and a is the same for their means. B and b are the
   same for the third and fifth stages.
-- It ends at once on a failed read or write, a cancel, a deadline, or any reading that's further than
-  the limit from the offset. That's the old offset in the first stage, and the new one afterward.
+- It ends at once on a failed read or write, a cancel, a deadline, or any reading that's further
+  than the limit from the offset: the old offset in the first stage, and the new one afterward.
 - After all five stages, it fails with the first of these that applies, by the new offset and band:
   1. Backward: both full commands' mean currents are beyond the band on the wrong side.
   2. Too little current: from zero to half, or from half to full, in either direction, the mean

@@ -201,6 +201,8 @@ pub fn Driver.calibrate(edit self, plan: CalibrationPlan) -> Settings fails Cali
   claim never uses CurrentSensor except [Driver.measure]
   claim Driver.measure.calls.size == 1
   claim before Driver.measure(_, given) { given == plan }
+  claim succeeds == (Driver.measure returned _)
+  claim if succeeds { Driver.measure returned result }
 
   backstop = Backstop { timer: @timer, sensor: @sensor, settings: @compensator.settings }
   settings = @measure(plan) catch failure {
