@@ -110,7 +110,11 @@ with new_program() as program:
             _, errors = process.communicate(timeout=60)
         code = process.returncode
         expect(timer.read_text() == "500\n", f"{number.name} left the motor running")
-        expect(code == -number, f"the program ended with {code} after {number.name}")
+
+        # Stet's signal thread can read the SIGXCPU that the program raises to end itself. It then
+        # exits with the code that a shell would have shown for that signal.
+        endings = [-number, 128 + number] if number == signal.SIGXCPU else [-number]
+        expect(code in endings, f"the program ended with {code} after {number.name}")
         expect(not errors, f"{number.name} was reported as a fault: {errors}")
 
     # After Ctrl-Z, the loop still follows the current.
