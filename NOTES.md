@@ -1,13 +1,24 @@
 # Notes
 
+## Open question
+**Should a zero command inside the band be trimmed?** The ticket for the trim adds it to every step.
+But SPEC.md says that a zero command with the current inside the band always writes exactly the
+uncorrected midpoint (rule 4), and the ticket neither names that rule nor has a case for it. So the
+rule is kept: with a period of 1000 and a trim of 3, that step writes 500, as a stop does, and not
+503. The cost is that a bridge still leans while it idles. If the lean alone can push the current out
+of the band, the trim will come and go at a zero command. To trim it too, SPEC.md has to change.
+
 ## Rules that must always hold
 In every rule, the *current* is exactly the reading less the offset, however extreme either is.
+The trim isn't a correction, so an *uncorrected* command still has it. The *midpoint* is half the
+period, and never has it.
 
-1. The timer never gets a compare value below zero or above its period.
+1. Whatever the trim, the timer never gets a compare value below zero or above its period.
 2. The assumed direction of the current changes only when the current leaves the band on the other
    side.
 3. Inside the band, the correction never grows past the one last applied.
-4. A zero command with the current inside the band writes exactly the uncorrected midpoint.
+4. A zero command with the current inside the band writes exactly the midpoint, with no correction
+   and no trim.
 5. Outside the band, the dead time is made up in full and the way that the current flows, as far as
    the period has room. No correction is ever larger than the dead time.
 6. A working timer gets each step's command exactly once, whatever a late sensor answers, unless the
@@ -18,13 +29,24 @@ In every rule, the *current* is exactly the reading less the offset, however ext
 8. Inside the band, a command that opposes a driven direction is written exactly uncorrected.
 9. Calibrating never drives harder than the test command, and however it ends, the last value that
    it sends is the midpoint.
-10. Only a calibration that succeeds changes a driver's settings, and the period never changes.
+10. Only a calibration that succeeds changes a driver's settings, and nothing changes its period or
+    its trim.
 11. The package needs no grant but `may use tasks`.
+12. With a trim of 0, every value is written just as if there were no such setting.
+
+## Trimming
+- A step rounds its command to ticks, adds the trim as far as the period has room, and then corrects
+  that value. The correction that's reported and held leaves the trim out.
+- A reversal or a fault doesn't drop the trim. A step with no reading is trimmed even if its command
+  is zero, since it has no current for rule 4 to go by.
+- A stop and a calibration aren't trimmed. A calibration returns the trim that the driver had.
+- A driver or a compensator is refused unless its trim, either way, is less than half of the period.
+  If the dead time is too long as well, that's what is reported.
 
 ## Reversing
 - A command *agrees* with the assumed direction if it's positive and that's forward, or negative and
-  that's reverse. It *opposes* it if it has the other sign, and a zero command does neither. The
-  direction is the one after that cycle's reading.
+  that's reverse. It *opposes* it if it has the other sign, and a zero command does neither. That's
+  the command's own sign, whatever the trim. The direction is the one after that cycle's reading.
 - The direction is *driven* once a command has agreed with it. That starts afresh whenever the
   direction is first set or turns, and that cycle's own command counts.
 - Inside the band, a command that opposes a driven direction drops the held correction. The
@@ -37,8 +59,8 @@ In every rule, the *current* is exactly the reading less the offset, however ext
 - A test command that isn't positive, or a count that isn't from 1 to 1000, is refused with nothing
   touched. If both are wrong, the command is reported.
 - The five stages are zero, half the test command (rounded toward zero), all of it, minus half and
-  minus all. Each writes once, uncorrected, and takes twice the count of readings, pausing before
-  each. The second half of them are *counted*, and give the stage's exact mean.
+  minus all. Each writes once, with no correction or trim, and takes twice the count of readings,
+  pausing before each. The second half of them are *counted*, and give the stage's exact mean.
 - The offset is the first stage's mean, to the nearest milliamp, with a tie toward zero.
 - The band is twice the distance from that offset to the first stage's furthest counted reading, or
   the old band if that's wider.
