@@ -130,6 +130,7 @@ pub fn fit(settings: Settings, command: Duty, stages: Stages) -> Settings fails 
   // The driver can use the result, and no counted reading of a motor at rest would be corrected.
   claim if succeeds {
     result.period == settings.period
+      and result.trim == settings.trim
       and 2 * result.dead_time < result.period
       and is_within(stages.zero, result.offset, result.band)
   }
@@ -161,7 +162,7 @@ pub fn fit(settings: Settings, command: Duty, stages: Stages) -> Settings fails 
   )
 
   if dead_time < 0 { fail :no_fit }
-  Settings { period: settings.period, dead_time: u32(dead_time), band: u32(band), offset }
+  Settings { ..settings, dead_time: u32(dead_time), band: u32(band), offset }
 }
 
 fn total(readings: Counted) -> i128 {

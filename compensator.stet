@@ -11,6 +11,7 @@ pub data Settings {
   dead_time: u32,  // How long both switches are off at each edge, in timer ticks.
   band: u32,  // A current of at most this many milliamps, either way, is inside the band.
   offset: Milliamps = 0,  // What the sensor reads with no current.
+  trim: Int = 0,  // The timer ticks that are added to a step's command, for a bridge that leans.
 }
 
 // Returns the current that a reading stands for, which may not fit in an Int.
@@ -23,6 +24,15 @@ pub data DeadTimeTooLong { period: u32, dead_time: u32 }
 pub DeadTimeTooLong is Shown {
   fn text(self) -> Text {
     "a dead time of {@dead_time} ticks isn't less than half of a period of {@period} ticks"
+  }
+}
+
+// That's usually a trim in the wrong unit, which would turn a small command into full power.
+pub data TrimTooLarge { period: u32, trim: Int }
+
+pub TrimTooLarge is Shown {
+  fn text(self) -> Text {
+    "a trim of {@trim} ticks isn't less than half of a period of {@period} ticks, either way"
   }
 }
 
@@ -57,11 +67,13 @@ pub type Compensator {
   pub readonly correction: Int,
 }
   claim 2 * @settings.dead_time < @settings.period
+  claim 2 * @settings.trim.abs() < @settings.period
   claim @correction.abs() <= @settings.dead_time
   claim if @correction > 0 { @direction is :forward }
   claim if @correction < 0 { @direction is :reverse }
   claim if @is_driven { @direction is not :unknown }
   claim every method { @settings.period == (old @settings).period }
+  claim every method { @settings.trim == (old @settings).trim }
   claim every method except [adopt] { @settings == old @settings }
 
   // Without a reading, nothing may turn or drive the direction, or add to the correction.
@@ -71,14 +83,19 @@ pub type Compensator {
       and @correction.abs() <= (old @correction).abs()
   }
 
-pub fn Compensator.new(settings: Settings) -> Compensator fails DeadTimeTooLong {
-  claim fails == (2 * settings.dead_time >= settings.period)
+pub fn Compensator.new(settings: Settings) -> Compensator fails DeadTimeTooLong | TrimTooLarge {
+  claim (fails DeadTimeTooLong) == (2 * settings.dead_time >= settings.period)
+  claim fails == (2 * max(settings.dead_time, settings.trim.abs()) >= settings.period)
   claim if succeeds {
     result.settings == settings and result.direction is :unknown and result.correction == 0
   }
 
   if 2 * Int(settings.dead_time) >= settings.period {
     fail DeadTimeTooLong { period: settings.period, dead_time: settings.dead_time }
+  }
+
+  if 2 * i128(settings.trim).abs() >= settings.period {
+    fail TrimTooLarge { period: settings.period, trim: settings.trim }
   }
 
   Compensator { settings, direction: :unknown, is_driven: false, correction: 0 }
@@ -177,6 +194,7 @@ pub fn Compensator.drop_correction(edit self) {
 // Takes on a calibration's settings. A correction that was held belongs to the old dead time.
 internal fn Compensator.adopt(edit self, settings: Settings) {
   proved require settings.period == @settings.period and 2 * settings.dead_time < settings.period
+  proved require settings.trim == @settings.trim
 
   claim @settings == settings and @correction == 0
 

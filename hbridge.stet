@@ -15,6 +15,7 @@ pub type Milliamps = compensator.Milliamps
 pub type Direction = compensator.Direction
 pub type Settings = compensator.Settings
 pub type DeadTimeTooLong = compensator.DeadTimeTooLong
+pub type TrimTooLarge = compensator.TrimTooLarge
 pub type Compensator = compensator.Compensator
 pub type CalibrationPlan = calibration.CalibrationPlan
 pub type CalibrationFailure = calibration.CalibrationFailure
@@ -64,6 +65,7 @@ pub unique type Driver {
     @timer == old @timer
       and @sensor == old @sensor
       and @compensator.settings.period == (old @compensator).settings.period
+      and @compensator.settings.trim == (old @compensator).settings.trim
   }
 
   claim every method except [calibrate] { @compensator.settings == old @compensator.settings }
@@ -83,8 +85,9 @@ pub unique type Driver {
 
 // Doesn't touch the devices. The timer has to be running with the period and dead time given here.
 pub fn Driver.new(take timer: Path, take sensor: Path, settings: Settings) -> Driver
-    fails DeadTimeTooLong {
-  claim fails == (2 * settings.dead_time >= settings.period)
+    fails DeadTimeTooLong | TrimTooLarge {
+  claim (fails DeadTimeTooLong) == (2 * settings.dead_time >= settings.period)
+  claim fails == (2 * max(settings.dead_time, settings.trim.abs()) >= settings.period)
   claim if succeeds {
     result.timer == old timer
       and result.sensor == old sensor
@@ -262,6 +265,7 @@ fn Driver.measure(edit self, plan: CalibrationPlan) -> Settings fails Calibratio
 
   claim if succeeds {
     result.period == start.period
+      and result.trim == start.trim
       and 2 * result.dead_time < result.period
       and result.band >= start.band
   }

@@ -29,7 +29,7 @@ fn nearest(top: Int, bottom: Int, rank: pure fn(Int) -> Int) -> Int {
 fn Model.calibrate(edit self, before: Settings, plan: CalibrationPlan, script: [Int?]) -> Outcome {
   var offset = before.offset, band = Int(before.band), means = List<Int>()
   for command in [0, plan.command / 2, plan.command, -(plan.command / 2), -plan.command] {
-    @written.push(Compensator(before).uncorrected(Duty(command)))
+    @written.push(Compensator(Settings { ..before, trim: 0 }).uncorrected(Duty(command)))
     var taken = List<Int>()
     for _ in 0..2 * plan.count {
       @reads += 1
@@ -56,7 +56,13 @@ fn Model.calibrate(edit self, before: Settings, plan: CalibrationPlan, script: [
   (a, b) = (means[1] - means[3], means[2] - means[4])
   dead_time = nearest(half_ticks * b - full_ticks * a, 2 * (b - a), whole => whole)
   if dead_time < 0 { return :failure(:no_fit) }
-  :settings(Settings { period: before.period, dead_time: u32(dead_time), band: u32(band), offset })
+  :settings(Settings {
+    period: before.period,
+    dead_time: u32(dead_time),
+    band: u32(band),
+    offset,
+    trim: before.trim,
+  })
 }
 
 // What the sensor reads in each stage, before its noise.
@@ -78,12 +84,14 @@ test "a calibration agrees with the model" (
   spare: u8,
   band: Small,
   offset: Signed,
+  lean: Signed,
   command: Positive,
   count: Count,
   headroom: u8,
   failing: u8,
 ) {
-  before = Settings { period: 1 + u32(spare), dead_time: 0, band: u32(band), offset }
+  trim = lean.clamp(-Int(spare) / 2, spare / 2)  // The driver would refuse any more.
+  before = Settings { period: 1 + u32(spare), dead_time: 0, band: u32(band), offset, trim }
   plan = CalibrationPlan { command, limit: 255 - u32(headroom), count, pause: 1ms }
   script = motor.script(count, failing)
   for entry in script {
