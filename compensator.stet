@@ -64,6 +64,7 @@ pub type Compensator {
   // has, a load is taken to be pushing the motor.
   pub readonly is_driven: Bool,
   // The ticks that were last added to the compare value. It's negative if they were subtracted.
+  // The trim isn't part of it.
   pub readonly correction: Int,
 }
   claim 2 * @settings.dead_time < @settings.period
@@ -101,12 +102,21 @@ pub fn Compensator.new(settings: Settings) -> Compensator fails DeadTimeTooLong 
   Compensator { settings, direction: :unknown, is_driven: false, correction: 0 }
 }
 
-// Returns the compare value for a command, with no correction.
+// Returns the compare value for a command, with no correction and no trim.
+internal fn Compensator.untrimmed(self, command: Duty) -> u32 {
+  duty.to_compare(command, @settings.period)
+}
+
+// Returns the compare value for a command, with no correction. It has as much of the trim as the
+// period has room for, so it's the value for a cycle with no reading, and not for a stop.
 pub fn Compensator.uncorrected(self, command: Duty) -> u32 {
+  spec period = @settings.period
+
   claim never allocates
   claim never frees
+  claim result == (duty.to_compare(command, period) + @settings.trim).clamp(0, period)
 
-  duty.to_compare(command, @settings.period)
+  u32((Int(@untrimmed(command)) + @settings.trim).clamp(0, @settings.period))
 }
 
 // Returns this cycle's corrected compare value, and remembers its correction as applied. The
@@ -114,12 +124,12 @@ pub fn Compensator.uncorrected(self, command: Duty) -> u32 {
 pub fn Compensator.correct(edit self, command: Duty, reading: Milliamps) -> u32 {
   spec current = reading - (old @settings).offset
   spec band = (old @settings).band
-  spec plain = duty.to_compare(command, (old @settings).period)
+  spec plain = (old self).uncorrected(command)
 
   claim never allocates
   claim never frees
   claim @settings == old @settings
-  claim @correction == result - plain
+  claim @correction == if -band <= current <= band and command == 0 { 0 } else { result - plain }
 
   claim 0 <= result <= @settings.period
 
@@ -156,7 +166,7 @@ pub fn Compensator.correct(edit self, command: Duty, reading: Milliamps) -> u32 
 
   claim if -band <= current <= band and command == 0 { result == @settings.period / 2 }
 
-  uncorrected = Int(@uncorrected(command))
+  var uncorrected = Int(@uncorrected(command))
   measured = @settings.current(reading)
 
   earlier = @direction
@@ -167,7 +177,10 @@ pub fn Compensator.correct(edit self, command: Duty, reading: Milliamps) -> u32 
   } else if measured < -Int(@settings.band) {
     @direction = :reverse
     wanted = -Int(@settings.dead_time)
-  } else if command != 0 and not (@is_driven and @direction.agrees_with(-command)) {
+  } else if command == 0 {
+    // SPEC.md has this write exactly the midpoint, so it doesn't get the trim either.
+    uncorrected = @untrimmed(0)
+  } else if not (@is_driven and @direction.agrees_with(-command)) {
     // It isn't held against a command that's reversing the motor, which it would stall.
     wanted = @correction
   }

@@ -106,7 +106,7 @@ pub fn Driver.step(edit self, command: Duty) -> u32 fails Fault
   spec band = start.settings.band
   spec dead_time = start.settings.dead_time
   spec offset = start.settings.offset
-  spec plain = duty.to_compare(command, period)
+  spec plain = (duty.to_compare(command, period) + start.settings.trim).clamp(0, period)
 
   claim @timer == old @timer and @sensor == old @sensor and @compensator.settings == start.settings
 
@@ -119,7 +119,9 @@ pub fn Driver.step(edit self, command: Duty) -> u32 fails Fault
 
   // These are about what the timer is sent, so they hold even if the write then fails.
   claim before PwmTimer.write_compare(_, compare) {
-    0 <= compare <= period and plain - dead_time <= compare <= plain + dead_time
+    0 <= compare <= period
+      and (plain - dead_time <= compare <= plain + dead_time
+        or (command == 0 and compare == period / 2))
   }
 
   claim before PwmTimer.write_compare(_, compare) {
@@ -153,7 +155,13 @@ pub fn Driver.step(edit self, command: Duty) -> u32 fails Fault
 
   // The next cycle can only hold a correction that the timer has accepted.
   claim if succeeds {
-    PwmTimer.write_compare(_, result) returned :done and @compensator.correction == result - plain
+    PwmTimer.write_compare(_, result) returned :done
+      and every CurrentSensor.read_current(_) returned reading {
+        @compensator.correction == match reading {
+          :milliamps(raw) if command == 0 and (raw - offset).abs() <= band => 0
+          else => result - plain
+        }
+      }
   } else {
     @compensator.correction == 0
   }
@@ -174,8 +182,8 @@ pub fn Driver.step(edit self, command: Duty) -> u32 fails Fault
   compare
 }
 
-// Writes the uncorrected midpoint, without waiting for the sensor. A timer keeps its last value, so
-// call this before the program ends. It works until 5 s after a cancel or a deadline.
+// Writes the midpoint, with no trim, without waiting for the sensor. A timer keeps its last value,
+// so call this before the program ends. It works until 5 s after a cancel or a deadline.
 pub fn Driver.stop(edit self) fails Fault uses PwmTimer {
   claim @timer == old @timer and @sensor == old @sensor
   claim @compensator.settings == old @compensator.settings
@@ -188,7 +196,7 @@ pub fn Driver.stop(edit self) fails Fault uses PwmTimer {
   claim succeeds == (PwmTimer.write_compare returned :done)
   claim @compensator.correction == 0 and @compensator.direction == old @compensator.direction
 
-  as_cleanup(() => @write_uncorrected(0))
+  as_cleanup(() => @write_untrimmed(0))
 }
 
 // Measures the sensor's offset, the band and the dead time, while the shaft is held still. Returns
@@ -309,7 +317,7 @@ fn Driver.run_stage(edit self, plan: CalibrationPlan, command: Duty, offset: Mil
   }
 
   fail_if_interrupted()
-  @write_uncorrected(command) catch fault { fail stage_failure(fault) }
+  @write_untrimmed(command) catch fault { fail stage_failure(fault) }
 
   var counted = List<Milliamps>()
   for index in 0..2 * plan.count {
@@ -375,6 +383,11 @@ fn read_current(sensor: Path) -> Milliamps fails Fault {
 fn Driver.write_uncorrected(edit self, command: Duty) fails Fault {
   @compensator.drop_correction()
   @write(@compensator.uncorrected(command))
+}
+
+fn Driver.write_untrimmed(edit self, command: Duty) fails Fault {
+  @compensator.drop_correction()
+  @write(@compensator.untrimmed(command))
 }
 
 fn Driver.write(edit self, compare: u32) fails Fault {

@@ -24,7 +24,14 @@ pub fn noise_never_adds_correction(
 
   var last = compensator.correction
   for (command, reading) in cycles {
-    applied = Int(compensator.correct(command, reading)) - compensator.uncorrected(command)
+    // A zero command isn't trimmed here, so all that it's off the midpoint would be correction.
+    plain = if command == 0 {
+      compensator.settings.period / 2
+    } else {
+      compensator.uncorrected(command)
+    }
+
+    applied = Int(compensator.correct(command, reading)) - plain
     if applied.abs() > last.abs() { return false }
     last = applied
   }
@@ -33,7 +40,7 @@ pub fn noise_never_adds_correction(
 }
 
 // Asking for more never gives less, which would turn a control loop's feedback around. The one
-// exception is the spec's: inside the band, a zero command drops the correction that others keep.
+// exception is the spec's: inside the band, a zero command gets no correction and no trim.
 pub fn more_command_never_gives_less(
   compensator: Compensator,
   low: Duty,

@@ -1,9 +1,10 @@
 // What a trim does to a driver and to a compensator alone, and what it leaves as it was.
 
 import hbridge {
-  CalibrationPlan, Compensator, CurrentSensor, DeadTimeTooLong, Driver, PwmTimer, Settings,
-  TrimTooLarge,
+  CalibrationPlan, Compensator, CurrentSensor, DeadTimeTooLong, Driver, Duty, Milliamps, PwmTimer,
+  Settings, TrimTooLarge,
 }
+import tasks
 
 with hbridge
 
@@ -11,6 +12,15 @@ const timer: Path = "/dev/pwm0"
 const sensor: Path = "/dev/adc0"
 const settings = Settings { period: 1000, dead_time: 20, band: 25, trim: 3 }
 const plan = CalibrationPlan { command: 200_000, limit: 2000, count: 2, pause: 10ms }
+
+// Runs a cycle for each command, in percent, with its reading, and returns their corrections.
+fn run(edit driver: Driver, cycles: [(Int, Milliamps)]) -> List<Int> {
+  cycles.map(((percent, reading)) => {
+    CurrentSensor.script(sensor, [reading])
+    _ = driver.step(Duty(percent * 10_000))
+    driver.compensator.correction
+  })
+}
 
 test "the trim is 0 unless it's given" {
   expect Settings { period: 1000, dead_time: 20, band: 25 }.trim == 0
@@ -41,10 +51,100 @@ test "a refusal's text gives the trim and the period" {
     == "a trim of -500 ticks isn't less than half of a period of 999 ticks, either way"
 }
 
-test "a calibration isn't trimmed, and keeps the driver's trim" {
+test "a step adds the trim and then corrects, and so does a compensator alone" {
+  (trim, written) = each((3, [553, 573, 573, 433]), (-3, [547, 567, 567, 427]))
+  cycles = [(10, 0), (10, 300), (10, 10), (-10, -300)]
+  corrections = [0, 20, 20, -20]
+
+  var driver = Driver(timer, sensor, Settings { ..settings, trim })
+  expect run(edit driver, cycles) == corrections
+  expect PwmTimer.written(timer).map(compare => Int(compare)) == written
+
+  var alone = Compensator(Settings { ..settings, trim })
+  for at, (percent, reading) in cycles {
+    expect alone.correct(Duty(percent * 10_000), reading) == written[at]
+    expect alone.correction == corrections[at]
+  }
+}
+
+test "a zero command is trimmed outside the band" {
+  var driver = Driver(timer, sensor, settings)
+  expect run(edit driver, [(0, 300), (0, -300)]) == [20, -20]
+  expect PwmTimer.written(timer) == [523, 483]
+}
+
+// SPEC.md's rule outranks the trim. NOTES.md asks the owner about it.
+test "a zero command inside the band writes exactly the midpoint, whatever the trim" {
+  given = Settings { ..settings, trim: each(3, -3, 499, -499) }
+  reading = each(-25, 0, 25)
+  var driver = Driver(timer, sensor, given), alone = Compensator(given)
+  expect run(edit driver, [(0, reading), (-10, 300), (0, reading), (10, reading)]) == [0, 20, 0, 0]
+  expect PwmTimer.written(timer)[0] == 500 and PwmTimer.written(timer)[2] == 500
+  expect alone.correct(0, reading) == 500 and alone.correction == 0
+}
+
+test "a reversal drops the correction, and keeps the trim" {
+  var driver = Driver(timer, sensor, settings)
+  expect run(edit driver, [(10, 300), (-10, 10)]) == [20, 0]
+  expect PwmTimer.written(timer) == [573, 453]
+}
+
+test "a command agrees or opposes by its own sign, even if the trim takes it past the midpoint" {
+  sign = each(-1, 1)
+  var alone = Compensator(Settings { ..settings, trim: sign * 3 })
+  expect alone.correct(Duty(-sign), sign * 300) == 500 + sign * 23
+  expect not alone.is_driven
+  expect alone.correct(Duty(sign), sign * 300) == 500 + sign * 23
+  expect alone.correct(Duty(-sign), 10) == 500 + sign * 3
+}
+
+test "a step that gets no reading is still trimmed" {
+  var driver = Driver(timer, sensor, settings)
+  _ = run(edit driver, [(10, 300)])
+  CurrentSensor.script_failure(sensor)
+  expect driver.step(100_000) fails :sensor(:failed)
+  expect run(edit driver, [(10, 10)]) == [0]
+  expect PwmTimer.written(timer) == [573, 553, 553]
+}
+
+test "with no reading, even a zero command or a late step is trimmed" {
+  var driver = Driver(timer, sensor, settings)
+  CurrentSensor.script_failure(sensor)
+  expect driver.step(0) fails :sensor(:failed)
+  expect tasks.limit_waits(0s, () => driver.step(100_000)) fails :sensor(:canceled)
+  expect PwmTimer.written(timer) == [503, 553]
+  expect Compensator(settings).uncorrected(0) == 503
+}
+
+test "the trim is limited to the period before the correction is added" {
+  var driver = Driver(timer, sensor, settings)
+  expect run(edit driver, [(100, 0), (-100, 0), (100, -300), (-100, -300)]) == [0, 0, -20, -3]
+  expect PwmTimer.written(timer) == [1000, 3, 980, 0]
+}
+
+test "a correction that the trim left no room for stays short inside the band" {
+  var driver = Driver(timer, sensor, settings)
+  expect run(edit driver, [(97, 300), (50, 10)]) == [12, 12]
+  expect PwmTimer.written(timer) == [1000, 765]
+}
+
+test "the largest trim doesn't overflow" {
+  longest = Settings { period: 0xffff_ffff, dead_time: 0x7fff_ffff, band: 0, trim: 0x7fff_ffff }
+  var high = Compensator(longest), low = Compensator(Settings { ..longest, trim: -0x7fff_ffff })
+  expect high.correct(hbridge.full_duty, Int.max_value()) == 0xffff_ffff
+  expect high.correct(hbridge.full_duty, Int.min_value()) == 0x8000_0000
+  expect low.correct(-hbridge.full_duty, Int.min_value()) == 0
+  expect low.correct(-hbridge.full_duty, Int.max_value()) == 0x7fff_ffff
+}
+
+test "a calibration and a stop aren't trimmed, and the driver keeps its trim" {
   var driver = Driver(timer, sensor, Settings { ..settings, dead_time: 5 })
   for level in [0, 360, 960, -360, -960] { CurrentSensor.script(sensor, [level; 4]) }
   expect driver.calibrate(plan) == settings
   expect driver.compensator.settings == settings
   expect PwmTimer.written(timer) == [500, 550, 600, 450, 400, 500]
+
+  _ = run(edit driver, [(10, 300)])
+  driver.stop()
+  expect PwmTimer.written(timer)[6..] == [573, 500]
 }
