@@ -37,3 +37,37 @@ test "a sensor that reads high stalls the motor until it's calibrated" {
 test "too little settling makes the dead time too long" {
   expect [20, 50, 100].map(count => calibrated(count).dead_time) == [29, 21, 20]
 }
+
+// A bench whose bridge puts out 3 ticks less than it's told to, whichever way the current flows.
+type LeaningBench { bench: Bench = Bench { offset: 0 } }
+
+LeaningBench is PwmTimer {
+  fn write_compare(edit self, _device: Path, compare: u32) -> PwmTimer.write_compare {
+    @bench.compare = compare - 3
+    :done
+  }
+}
+
+LeaningBench is CurrentSensor {
+  fn read_current(edit self, device: Path) -> CurrentSensor.read_current {
+    @bench.read_current(device)
+  }
+}
+
+// Holds 6%, -6% and zero in turn, and returns the voltage that each settles at.
+fn leaning_volts(trim: Int) -> List<Text> {
+  var leaning = LeaningBench {}
+  var driver = Driver("/dev/pwm0", "/dev/adc0", Settings { ..board, trim })
+  [60_000, -60_000, 0].map(command => {
+    with PwmTimer, CurrentSensor = edit leaning {
+      for _ in 0..200 { _ = driver.step(Duty(command)) }
+    }
+
+    leaning.bench.volts.to_fixed(2)
+  })
+}
+
+test "a motor that's weaker forward is evened out by raising the trim" {
+  expect leaning_volts(0) == ["0.65", "-0.79", "-0.07"]
+  expect leaning_volts(3) == ["0.72", "-0.72", "-0.01"]
+}

@@ -6,6 +6,7 @@ with hbridge
 
 // The numbers are small, so that the band's edges and the period's ends come up often.
 type Small = Int where 0 <= it <= 6
+type Trim = Int where -9 <= it <= 9
 type Current = Int where -8 <= it <= 8
 type Command = zero | exactly(Duty)
 type Cycle { command: Command, current: Current?, is_timer_broken: Bool }
@@ -14,13 +15,14 @@ type Model {
   period: Int,
   dead_time: Int,
   band: Int,
+  trim: Int,
   sign: Int = 0,
   last_size: Int = 0,
   commands: List<Int> = [],  // Those that had a reading, since the sign last changed.
 }
 
 // Searches for the tick that's nearest to the command, starting with those nearest to the midpoint.
-fn Model.uncorrected(self, command: Int) -> Int {
+fn Model.untrimmed(self, command: Int) -> Int {
   ticks = List.filled_by(@period + 1, tick => Int(tick))
   ticks.min_by(
     tick => (
@@ -28,6 +30,15 @@ fn Model.uncorrected(self, command: Int) -> Int {
       (tick - @period / 2).abs(),
     )
   ) else panic("a period has ticks")
+}
+
+fn Model.uncorrected(self, command: Int) -> Int {
+  var tick = @untrimmed(command)
+  for _ in 0..@trim.abs() {
+    if 0 <= tick + @trim.sign() <= @period { tick += @trim.sign() }
+  }
+
+  tick
 }
 
 fn Model.is_driven(self) -> Bool { @commands.any(command => command * @sign > 0) }
@@ -44,7 +55,10 @@ fn Model.compare(edit self, command: Int, current: Int?) -> Int {
     @commands.push(command)
     if is_outside {
       size = @dead_time
-    } else if command != 0 and not (command * @sign < 0 and @is_driven()) {
+    } else if command == 0 {
+      @last_size = 0
+      return @period / 2
+    } else if not (command * @sign < 0 and @is_driven()) {
       size = @last_size
     }
   }
@@ -60,15 +74,18 @@ test "the driver agrees with the model" (
   spare: Small,
   band: Small,
   offset: i32,
+  lean: Trim,
   cycles: [Cycle],
 ) {
   period = 2 * dead_time + 1 + spare
-  var model = Model { period, dead_time, band }, expected = List<u32>()
+  trim = lean.sign() * (lean.abs() % ((period + 1) / 2))  // The driver would refuse any more.
+  var model = Model { period, dead_time, band, trim }, expected = List<u32>()
   var driver = Driver("/dev/pwm0", "/dev/adc0", Settings {
     period: u32(period),
     dead_time: u32(dead_time),
     band: u32(band),
     offset,
+    trim,
   })
 
   for cycle in cycles {
@@ -96,5 +113,6 @@ test "the driver agrees with the model" (
     expect (driver.compensator.direction is :forward) == (model.sign > 0)
     expect (driver.compensator.direction is :reverse) == (model.sign < 0)
     expect driver.compensator.is_driven == model.is_driven()
+    expect driver.compensator.correction == model.sign * model.last_size
   }
 }
