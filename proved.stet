@@ -1,7 +1,7 @@
 // Laws about several calls, and about what the motor gets. This file is only here for its proofs,
 // and the package's users can't import it.
 
-import ./compensator { Compensator, Milliamps }
+import ./compensator { Compensator, Milliamps, Settings }
 import ./duty { Duty }
 
 spec fn current_of(compensator: Compensator, reading: Milliamps) -> Int {
@@ -102,6 +102,30 @@ pub fn overrun_never_hunts(
   steady = compensator.correct(command, overrun)
   for reading in readings {
     if compensator.correct(command, reading) != steady { return false }
+  }
+
+  true
+}
+
+// A trim never does more than it says. Beside a compensator that has none, and over any run of
+// cycles, no compare value is further off than the trim, and each decision about the direction is
+// the same. So a trim can't build up in the correction that's held.
+pub fn trim_never_builds_up(settings: Settings, cycles: [(Duty, Milliamps)]) -> Bool {
+  proved require 2 * max(settings.dead_time, settings.trim.abs()) < settings.period
+
+  claim result
+
+  var trimmed = Compensator(settings) catch _ { return false }
+  var plain = Compensator(Settings { ..settings, trim: 0 }) catch _ { return false }
+  for (command, reading) in cycles {
+    invariant trimmed.direction == plain.direction and trimmed.is_driven == plain.is_driven
+    invariant min(settings.trim, 0)
+      <= plain.correction - trimmed.correction
+      <= max(settings.trim, 0)
+
+    moved = Int(trimmed.correct(command, reading)) - plain.correct(command, reading)
+    if moved.abs() > settings.trim.abs() { return false }
+    if trimmed.direction != plain.direction or trimmed.is_driven != plain.is_driven { return false }
   }
 
   true
