@@ -1,6 +1,8 @@
 // What the timer gets when a command opposes the current, in a reversal or under a load.
 
-import hbridge { CurrentSensor, Driver, Duty, Milliamps, PwmTimer, Settings }
+import hbridge {
+  Compensator, CurrentSensor, Direction, Driver, Duty, Milliamps, PwmTimer, Settings,
+}
 
 with hbridge
 
@@ -33,6 +35,22 @@ test "a correction that a reversal dropped doesn't come back inside the band" {
   run(edit driver, [(-10, -300), (3, -25), (-3, -25)])
   expect driver.compensator.direction == :reverse
   expect PwmTimer.written(timer) == [430, 515, 485]
+}
+
+test "braking's correction is dropped inside the band, by a driver and by a compensator alone" {
+  (sign, braking, written) = each(
+    (1, Direction.reverse, [620, 510, 530, 530, 550, 550]),
+    (-1, Direction.forward, [380, 490, 470, 470, 450, 450]),
+  )
+
+  var driver = Driver(timer, sensor, settings), alone = Compensator(settings)
+  for at, (percent, current) in [(20, 300), (6, -300), (6, -25), (6, 10), (6, 26), (6, 10)] {
+    run(edit driver, [(sign * percent, sign * current)])
+    expect PwmTimer.written(timer)[at] == written[at]
+    expect alone.correct(Duty(sign * percent * 10_000), sign * current) == written[at]
+    expect (driver.compensator.direction == braking) == (1 <= at <= 3)
+    expect alone.direction == driver.compensator.direction
+  }
 }
 
 test "a load that overruns the motor keeps its correction, until a command drives that way" {
