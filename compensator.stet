@@ -166,6 +166,10 @@ pub fn Compensator.correct(edit self, command: Duty, reading: Milliamps) -> u32 
 
   claim if -band <= current <= band and command == 0 { result == @settings.period / 2 }
 
+  // Inside the band, a correction never works against the command, which could stall the motor.
+  claim if -band <= current <= band and command > 0 { result >= plain }
+  claim if -band <= current <= band and command < 0 { result <= plain }
+
   var uncorrected = Int(@uncorrected(command))
   measured = @settings.current(reading)
 

@@ -138,6 +138,15 @@ pub fn Driver.step(edit self, command: Duty) -> u32 fails Fault
     }
   }
 
+  // Only a current that's been read beyond the band can take anything from the command.
+  claim before PwmTimer.write_compare(_, compare) {
+    if (command > 0 and compare < plain) or (command < 0 and compare > plain) {
+      every CurrentSensor.read_current(_) returned reading {
+        reading is :milliamps(raw) and (raw - offset).abs() > band
+      }
+    }
+  }
+
   claim every CurrentSensor.read_current(_) returned reading {
     @compensator.direction == match reading {
       :milliamps(raw) if raw - offset > band => Direction.forward
