@@ -26,7 +26,8 @@ period, and never has it.
    stop the motor, and can't drive it, unless Stet hides the cancel behind a deadline. The owner
    accepts that, and README.md says when it happens.
 7. The package's own code in a step or a stop never touches the heap, and never panics.
-8. Inside the band, a command that opposes a driven direction is written exactly uncorrected.
+8. Inside the band, a correction never works against the command. One that opposes the assumed
+   direction is written exactly uncorrected.
 9. Calibrating never drives harder than the test command, and however it ends, the last value that
    it sends is the midpoint.
 10. Only a calibration that succeeds changes a driver's settings, and nothing changes its period or
@@ -37,23 +38,17 @@ period, and never has it.
 ## Trimming
 - A step rounds its command to ticks, adds the trim as far as the period has room, and then corrects
   that value. The correction that's reported and held leaves the trim out.
-- A reversal or a fault doesn't drop the trim. A step with no reading is trimmed even if its command
-  is zero, since it has no current for rule 4 to go by.
+- An opposing command or a fault doesn't drop the trim. A step with no reading is trimmed even if
+  its command is zero, since it has no current for rule 4 to go by.
 - A stop and a calibration aren't trimmed. A calibration returns the trim that the driver had.
 - A driver or a compensator is refused unless its trim, either way, is less than half of the period.
   If the dead time is too long as well, that's what is reported.
 
-## Reversing
-- A command *agrees* with the assumed direction if it's positive and that's forward, or negative and
-  that's reverse. It *opposes* it if it has the other sign, and a zero command does neither. That's
-  the command's own sign, whatever the trim. The direction is the one after that cycle's reading.
-- The direction is *driven* once a command has agreed with it. That starts afresh whenever the
-  direction is first set or turns, and that cycle's own command counts.
-- Inside the band, a command that opposes a driven direction drops the held correction. The
-  direction stays as it was, and stays driven. One that isn't driven keeps its correction, since a
-  load is taken to be pushing the motor.
-- Only a cycle with a reading counts, even if its write fails. A failed read, a stop, a calibration
-  and `drop_correction` don't change whether the direction is driven.
+## Slowing and reversing
+- A command *opposes* the assumed direction if it's positive and that's reverse, or negative and
+  that's forward. That's the command's own sign, whatever the trim.
+- Inside the band, such a command always drops the held correction, until the current is next
+  outside it. The direction stays as it was.
 
 ## Calibrating
 - A test command that isn't positive, or a count that isn't from 1 to 1000, is refused with nothing

@@ -43,12 +43,12 @@ pub type Milliamps = Int
 // band.
 pub type Direction = unknown | forward | reverse
 
-fn Direction.agrees_with(self, command: Duty) -> Bool {
-  (self is :forward and command > 0) or (self is :reverse and command < 0)
+fn Direction.opposes(self, command: Duty) -> Bool {
+  (self is :forward and command < 0) or (self is :reverse and command > 0)
 }
 
-// The claims use this, and the code doesn't. A command agrees with a direction if their product is
-// positive, and opposes it if that's negative.
+// The claims use this, and the code doesn't. A command opposes a direction if their product is
+// negative.
 pub spec fn Direction.sign(self) -> Int {
   match self {
     :unknown => 0
@@ -60,9 +60,6 @@ pub spec fn Direction.sign(self) -> Int {
 pub type Compensator {
   pub readonly settings: Settings,
   pub readonly direction: Direction,
-  // Whether a command has agreed with the direction since it was first set or last turned. If none
-  // has, a load is taken to be pushing the motor.
-  pub readonly is_driven: Bool,
   // The ticks that were last added to the compare value. It's negative if they were subtracted.
   // The trim isn't part of it.
   pub readonly correction: Int,
@@ -72,16 +69,13 @@ pub type Compensator {
   claim @correction.abs() <= @settings.dead_time
   claim if @correction > 0 { @direction is :forward }
   claim if @correction < 0 { @direction is :reverse }
-  claim if @is_driven { @direction is not :unknown }
   claim every method { @settings.period == (old @settings).period }
   claim every method { @settings.trim == (old @settings).trim }
   claim every method except [adopt] { @settings == old @settings }
 
-  // Without a reading, nothing may turn or drive the direction, or add to the correction.
+  // Without a reading, nothing may turn the direction, or add to the correction.
   claim every method except [correct] {
-    @direction == old @direction
-      and @is_driven == old @is_driven
-      and @correction.abs() <= (old @correction).abs()
+    @direction == old @direction and @correction.abs() <= (old @correction).abs()
   }
 
 pub fn Compensator.new(settings: Settings) -> Compensator fails DeadTimeTooLong | TrimTooLarge {
@@ -99,7 +93,7 @@ pub fn Compensator.new(settings: Settings) -> Compensator fails DeadTimeTooLong 
     fail TrimTooLarge { period: settings.period, trim: settings.trim }
   }
 
-  Compensator { settings, direction: :unknown, is_driven: false, correction: 0 }
+  Compensator { settings, direction: :unknown, correction: 0 }
 }
 
 // Returns the compare value for a command, with no correction and no trim.
@@ -138,10 +132,6 @@ pub fn Compensator.correct(edit self, command: Duty, reading: Milliamps) -> u32 
     (@direction is :forward and current > band) or (@direction is :reverse and current < -band)
   }
 
-  // The direction is driven from the first command that agrees with it, until it turns.
-  claim @is_driven
-    == (command * @direction.sign() > 0 or (old @is_driven and @direction == old @direction))
-
   // Outside the band, all of the dead time is made up that the period has room for.
   claim if current > band {
     @direction is :forward and result == min(plain + @settings.dead_time, @settings.period)
@@ -151,13 +141,13 @@ pub fn Compensator.correct(edit self, command: Duty, reading: Milliamps) -> u32 
     @direction is :reverse and result == max(plain - @settings.dead_time, 0)
   }
 
-  // Inside it, the correction never grows or changes sides. A zero command or a reversal drops it.
+  // Inside it, the correction never grows or changes sides. A zero or opposing command drops it.
   claim if -band <= current <= band {
     min(old @correction, 0) <= @correction <= max(old @correction, 0)
   }
 
   claim if -band <= current <= band and command != 0 {
-    if @is_driven and command * @direction.sign() < 0 {
+    if command * @direction.sign() < 0 {
       result == plain
     } else {
       result == (plain + old @correction).clamp(0, @settings.period)
@@ -173,7 +163,6 @@ pub fn Compensator.correct(edit self, command: Duty, reading: Milliamps) -> u32 
   var uncorrected = Int(@uncorrected(command))
   measured = @settings.current(reading)
 
-  earlier = @direction
   var wanted = 0
   if measured > @settings.band {
     @direction = :forward
@@ -184,12 +173,10 @@ pub fn Compensator.correct(edit self, command: Duty, reading: Milliamps) -> u32 
   } else if command == 0 {
     // SPEC.md has this write exactly the midpoint, so it doesn't get the trim either.
     uncorrected = @untrimmed(0)
-  } else if not (@is_driven and @direction.agrees_with(-command)) {
-    // It isn't held against a command that's reversing the motor, which it would stall.
+  } else if not @direction.opposes(command) {
+    // It isn't held against a command, since that would stall a motor that's slowing or reversing.
     wanted = @correction
   }
-
-  @is_driven = (@is_driven and @direction == earlier) or @direction.agrees_with(command)
 
   // Near full duty the period has no room for all of the correction, and only what fits is applied.
   compare = (uncorrected + wanted).clamp(0, @settings.period)
@@ -203,7 +190,6 @@ pub fn Compensator.drop_correction(edit self) {
   claim never allocates
   claim never frees
   claim @correction == 0 and @direction == old @direction and @settings == old @settings
-  claim @is_driven == old @is_driven
 
   @correction = 0
 }

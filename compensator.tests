@@ -21,7 +21,7 @@ test "the last decision holds all the way across the band" {
   var compensator = Compensator(settings)
   expect [51, 50, 0, -50].map(current => compensator.correct(fifth, current)) == [620; 4]
   expect compensator.direction == :forward
-  expect [-51, -50, 0, 50].map(current => compensator.correct(fifth, current)) == [580; 4]
+  expect [-51, -50, 0, 50].map(current => compensator.correct(-fifth, current)) == [380; 4]
   expect compensator.direction == :reverse
 }
 
@@ -32,34 +32,27 @@ test "a zero command is corrected outside the band, and gives the midpoint insid
   expect compensator.direction == :forward
 }
 
-test "inside the band, the smallest command either way keeps the correction" {
-  var compensator = Compensator(settings)
-  expect compensator.correct(0, 51) == 520
-  expect compensator.correct(each(-1, 1), 10) == 520
-}
-
-test "inside the band, the smallest command against a driven direction drops the correction" {
+test "inside the band, the smallest command with the direction keeps the correction" {
   var compensator = Compensator(settings)
   sign = each(-1, 1)
-  expect compensator.correct(Duty(sign), sign * 51) == 500 + sign * 20
+  expect compensator.correct(0, sign * 51) == 500 + sign * 20
+  expect compensator.correct(Duty(sign), 10) == 500 + sign * 20
+}
+
+test "inside the band, the smallest command against the direction drops the correction" {
+  var compensator = Compensator(settings)
+  sign = each(-1, 1)
+  expect compensator.correct(each(-1, 0, 1), sign * 51) == 500 + sign * 20
   expect compensator.correct(Duty(-sign), each(-50, 0, 50)) == 500
-  expect compensator.correction == 0 and compensator.is_driven
+  expect compensator.correction == 0
 }
 
-test "a command doesn't drive a direction that's only set later" {
+test "a correction that comes back outside the band is dropped again inside it" {
   var compensator = Compensator(settings)
-  expect compensator.correct(fifth, 10) == 600
-  expect compensator.correct(-fifth, 51) == 420
-  expect compensator.correct(-fifth, 10) == 420
-}
-
-test "dropping the correction doesn't change whether the direction is driven" {
-  var compensator = Compensator(settings)
-  (command, held) = each((fifth, 400), (-fifth, 420))
-  _ = compensator.correct(command, 51)
+  _ = compensator.correct(each(fifth, -fifth), 51)
   compensator.drop_correction()
   expect compensator.correct(-fifth, 51) == 420
-  expect compensator.correct(-fifth, 10) == held
+  expect compensator.correct(-fifth, 10) == 400
 }
 
 test "after a zero command, the correction only comes back outside the band" {
@@ -80,7 +73,8 @@ test "a correction that was cut short doesn't grow inside the band" {
 
 test "with no band, only a current of zero holds the decision" {
   var compensator = Compensator(Settings { ..settings, band: 0 })
-  expect [1, 0, -1, 0].map(current => compensator.correct(fifth, current)) == [620, 620, 580, 580]
+  expect [1, 0, -1, 0].map(current => compensator.correct(fifth, current)) == [620, 620, 580, 600]
+  expect [-1, 0].map(current => compensator.correct(-fifth, current)) == [380, 380]
 }
 
 test "the largest numbers don't overflow" {

@@ -70,11 +70,9 @@ pub unique type Driver {
 
   claim every method except [calibrate] { @compensator.settings == old @compensator.settings }
 
-  // Only a step has a reading, so nothing else may turn or drive the direction, or add to the
-  // correction.
+  // Only a step has a reading, so nothing else may turn the direction or add to the correction.
   claim every method except [step] {
     @compensator.direction == old @compensator.direction
-      and @compensator.is_driven == old @compensator.is_driven
       and @compensator.correction.abs() <= (old @compensator).correction.abs()
   }
 
@@ -130,8 +128,7 @@ pub fn Driver.step(edit self, command: Duty) -> u32 fails Fault
         :milliamps(raw) if raw - offset > band => compare == min(plain + dead_time, period)
         :milliamps(raw) if raw - offset < -band => compare == max(plain - dead_time, 0)
         :milliamps(_) if command == 0 => compare == period / 2
-        :milliamps(_) if start.is_driven and command * start.direction.sign() < 0 =>
-          compare == plain
+        :milliamps(_) if command * start.direction.sign() < 0 => compare == plain
         :milliamps(_) => compare == (plain + start.correction).clamp(0, period)
         else => compare == plain
       }
@@ -153,13 +150,6 @@ pub fn Driver.step(edit self, command: Duty) -> u32 fails Fault
       :milliamps(raw) if raw - offset < -band => Direction.reverse
       else => start.direction
     }
-  }
-
-  // A cycle with a reading counts toward driving the direction, even if its write fails.
-  claim every CurrentSensor.read_current(_) returned reading {
-    @compensator.is_driven
-      == ((reading is :milliamps(_) and command * @compensator.direction.sign() > 0)
-        or (start.is_driven and @compensator.direction == start.direction))
   }
 
   // The next cycle can only hold a correction that the timer has accepted.

@@ -55,53 +55,27 @@ pub fn more_command_never_gives_less(
   first.correct(low, reading) <= second.correct(high, reading)
 }
 
-// A motor that was being driven one way is never held back from reversing. However the current has
-// wandered inside the band since, a command the other way gets just what it asks for.
-pub fn reversal_is_never_resisted(
+// A motor is never held back from reversing, or from driving on after it has braked. Whatever took
+// the current out of the band, and however it has wandered inside it since, a command the other way
+// gets just what it asks for.
+pub fn opposing_command_is_never_resisted(
   edit compensator: Compensator,
-  driving: Duty,
+  first: Duty,
   reading: Milliamps,
   cycles: [(Duty, Milliamps)],
 ) -> Bool {
   proved require not is_inside(compensator, reading)
-  proved require driving.sign() == current_of(compensator, reading).sign()
   proved require every cycle in cycles { is_inside(compensator, cycle.1) }
 
   claim result
 
-  _ = compensator.correct(driving, reading)
+  flow = (i128(reading) - compensator.settings.offset).sign()
+  _ = compensator.correct(first, reading)
   for (command, wandering) in cycles {
-    invariant compensator.is_driven and compensator.direction.sign() == driving.sign()
+    invariant compensator.direction.sign() == flow
 
     compare = compensator.correct(command, wandering)
-    is_reversed = command.sign() == -driving.sign()
-    if is_reversed and compare != compensator.uncorrected(command) { return false }
-  }
-
-  true
-}
-
-// When a load turns the current against a steady command, the speed doesn't hunt. However long the
-// current then wanders inside the band, the compare value stays the same.
-pub fn overrun_never_hunts(
-  edit compensator: Compensator,
-  command: Duty,
-  driven: Milliamps,
-  overrun: Milliamps,
-  readings: [Milliamps],
-) -> Bool {
-  proved require not is_inside(compensator, driven)
-  proved require current_of(compensator, driven).sign() == command.sign()
-  proved require not is_inside(compensator, overrun)
-  proved require current_of(compensator, overrun).sign() == -command.sign()
-  proved require every reading in readings { is_inside(compensator, reading) }
-
-  claim result
-
-  _ = compensator.correct(command, driven)
-  steady = compensator.correct(command, overrun)
-  for reading in readings {
-    if compensator.correct(command, reading) != steady { return false }
+    if command.sign() == -flow and compare != compensator.uncorrected(command) { return false }
   }
 
   true
@@ -118,14 +92,14 @@ pub fn trim_never_builds_up(settings: Settings, cycles: [(Duty, Milliamps)]) -> 
   var trimmed = Compensator(settings) catch _ { return false }
   var plain = Compensator(Settings { ..settings, trim: 0 }) catch _ { return false }
   for (command, reading) in cycles {
-    invariant trimmed.direction == plain.direction and trimmed.is_driven == plain.is_driven
+    invariant trimmed.direction == plain.direction
     invariant min(settings.trim, 0)
       <= plain.correction - trimmed.correction
       <= max(settings.trim, 0)
 
     moved = Int(trimmed.correct(command, reading)) - plain.correct(command, reading)
     if moved.abs() > settings.trim.abs() { return false }
-    if trimmed.direction != plain.direction or trimmed.is_driven != plain.is_driven { return false }
+    if trimmed.direction != plain.direction { return false }
   }
 
   true

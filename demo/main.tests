@@ -18,7 +18,7 @@ test "a gentle reversal gets the voltage that's wanted" {
   expect settled_volts(board, [-100_000, 80_000]).to_fixed(2) == "0.96"
 }
 
-test "a sensor that reads high stalls the motor until it's calibrated" {
+test "guessed settings give the wrong voltages until they're calibrated" {
   var stdout = FakeStdout.new()
   code = with Console = edit stdout, Log = FakeLog.new() { main() }
   expect code == 0
@@ -30,7 +30,7 @@ test "a sensor that reads high stalls the motor until it's calibrated" {
     "wanted guessed calibrated",
     "0.72 V 0.79 V 0.72 V",
     "0.00 V 0.07 V 0.00 V",
-    "-0.72 V -0.01 V -0.72 V",
+    "-0.72 V -0.79 V -0.72 V",
   ]
 }
 

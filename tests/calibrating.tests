@@ -139,12 +139,12 @@ test "a bad command or count is refused, and nothing is touched" {
   expect run(edit driver, [(10, 10)]) == [555]
 }
 
-test "a calibration drops the correction, and leaves the direction driven" {
+test "a calibration drops the correction, and leaves the direction" {
   var driver = Driver(timer, sensor, guess)
   expect run(edit driver, [(10, 300)]) == [555]
   CurrentSensor.script(sensor, readings)
   expect driver.calibrate(plan) == measured
-  expect driver.compensator.direction == :forward and driver.compensator.is_driven
+  expect driver.compensator.direction == :forward
   expect run(edit driver, [(10, 70), (10, 300), (-10, 70)]) == [550, 570, 450]
 }
 

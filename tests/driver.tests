@@ -121,7 +121,7 @@ test "two motors in separate tasks keep their own decisions" {
   CurrentSensor.script("/dev/adc1", [-300, 0, 300])
   _ = tasks.all(() => run_motor(timer, sensor), () => run_motor("/dev/pwm1", "/dev/adc1"))
   expect PwmTimer.written(timer) == [620, 620, 580]
-  expect PwmTimer.written("/dev/pwm1") == [580, 580, 620]
+  expect PwmTimer.written("/dev/pwm1") == [580, 600, 620]
 }
 
 test "a canceled task can stop the motor, by itself or in a cleanup" {

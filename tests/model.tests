@@ -11,15 +11,7 @@ type Current = Int where -8 <= it <= 8
 type Command = zero | exactly(Duty)
 type Cycle { command: Command, current: Current?, is_timer_broken: Bool }
 
-type Model {
-  period: Int,
-  dead_time: Int,
-  band: Int,
-  trim: Int,
-  sign: Int = 0,
-  last_size: Int = 0,
-  commands: List<Int> = [],  // Those that had a reading, since the sign last changed.
-}
+type Model { period: Int, dead_time: Int, band: Int, trim: Int, sign: Int = 0, last_size: Int = 0 }
 
 // Searches for the tick that's nearest to the command, starting with those nearest to the midpoint.
 fn Model.untrimmed(self, command: Int) -> Int {
@@ -41,24 +33,16 @@ fn Model.uncorrected(self, command: Int) -> Int {
   tick
 }
 
-fn Model.is_driven(self) -> Bool { @commands.any(command => command * @sign > 0) }
-
 fn Model.compare(edit self, command: Int, current: Int?) -> Int {
   var size = 0
   if current is some(milliamps) {
-    is_outside = milliamps.abs() > @band
-    if is_outside and milliamps.sign() != @sign {
+    if milliamps.abs() > @band {
       @sign = milliamps.sign()
-      @commands.clear()
-    }
-
-    @commands.push(command)
-    if is_outside {
       size = @dead_time
     } else if command == 0 {
       @last_size = 0
       return @period / 2
-    } else if not (command * @sign < 0 and @is_driven()) {
+    } else if command * @sign >= 0 {
       size = @last_size
     }
   }
@@ -112,7 +96,6 @@ test "the driver agrees with the model" (
     expect PwmTimer.written("/dev/pwm0") == expected
     expect (driver.compensator.direction is :forward) == (model.sign > 0)
     expect (driver.compensator.direction is :reverse) == (model.sign < 0)
-    expect driver.compensator.is_driven == model.is_driven()
     expect driver.compensator.correction == model.sign * model.last_size
   }
 }

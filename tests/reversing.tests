@@ -1,4 +1,5 @@
-// What the timer gets when a command opposes the current, in a reversal or under a load.
+// What the timer gets when a command opposes the current, in a reversal, while braking or under a
+// load.
 
 import hbridge {
   Compensator, CurrentSensor, Direction, Driver, Duty, Milliamps, PwmTimer, Settings,
@@ -53,13 +54,13 @@ test "braking's correction is dropped inside the band, by a driver and by a comp
   }
 }
 
-test "a load that overruns the motor keeps its correction, until a command drives that way" {
+test "under a load that overruns the motor, the correction comes and goes" {
   var driver = Driver(timer, sensor, settings)
-  run(edit driver, [(30, 300), (30, -40), (30, -10), (30, 10), (-2, -10), (2, -10)])
-  expect PwmTimer.written(timer) == [670, 630, 630, 630, 470, 510]
+  run(edit driver, [(30, 300), (30, -40), (30, -10), (30, -26), (-2, -10), (2, -10), (-2, -10)])
+  expect PwmTimer.written(timer) == [670, 630, 650, 630, 470, 510, 490]
 }
 
-test "a direction stays driven through noise at the band's edge, and through a stop" {
+test "a reversal isn't resisted after noise at the band's edge, or after a stop" {
   var driver = Driver(timer, sensor, settings)
   run(edit driver, [(10, 300), (-8, 20), (-8, 30), (-8, 20)])
   driver.stop()
@@ -67,16 +68,16 @@ test "a direction stays driven through noise at the band's edge, and through a s
   expect PwmTimer.written(timer) == [570, 460, 480, 460, 500, 480, 460]
 }
 
-test "a command with no reading doesn't drive the direction" {
+test "an opposing command is uncorrected inside the band after a failed read" {
   var driver = Driver(timer, sensor, settings)
   run(edit driver, [(-10, 300)])
   CurrentSensor.script_failure(sensor)
   expect driver.step(100_000) fails :sensor(:failed)
   run(edit driver, [(-10, 300), (-10, 10)])
-  expect PwmTimer.written(timer) == [470, 550, 470, 470]
+  expect PwmTimer.written(timer) == [470, 550, 470, 450]
 }
 
-test "a command with a reading drives the direction, even if its write fails" {
+test "an opposing command is uncorrected inside the band after a failed write" {
   var driver = Driver(timer, sensor, settings)
   run(edit driver, [(-10, 300)])
   PwmTimer.set_broken(timer, true)

@@ -89,12 +89,18 @@ test "a reversal drops the correction, and keeps the trim" {
   expect PwmTimer.written(timer) == [573, 453]
 }
 
-test "a command agrees or opposes by its own sign, even if the trim takes it past the midpoint" {
+test "braking's correction is dropped inside the band, and the trim is kept" {
+  var driver = Driver(timer, sensor, settings)
+  expect run(edit driver, [(6, -300), (6, -10), (0, -10)]) == [-20, 0, 0]
+  expect PwmTimer.written(timer) == [513, 533, 500]
+}
+
+test "a command opposes by its own sign, even if the trim takes it past the midpoint" {
   sign = each(-1, 1)
   var alone = Compensator(Settings { ..settings, trim: sign * 3 })
   expect alone.correct(Duty(-sign), sign * 300) == 500 + sign * 23
-  expect not alone.is_driven
   expect alone.correct(Duty(sign), sign * 300) == 500 + sign * 23
+  expect alone.correct(Duty(sign), 10) == 500 + sign * 23
   expect alone.correct(Duty(-sign), 10) == 500 + sign * 3
 }
 
