@@ -51,26 +51,43 @@ with new_program() as program:
     check(30, 1, "a bug in the provider")
 
     # With longer pauses, it can't end by itself before the signal arrives.
-    build("count: 100, pause: 1ms", "count: 1, pause: 1s")
-    timer.write_text("")
-    with subprocess.Popen(
-        ["tmp/main"],
-        cwd=program.folder,
-        stdout=subprocess.PIPE,
-        stderr=subprocess.PIPE,
-        preexec_fn=lambda: signal.signal(signal.SIGINT, signal.SIG_DFL),
-    ) as process:
-        try:
-            deadline = time.monotonic() + 30
-            while timer.read_text() != "550\n":
-                expect(time.monotonic() < deadline, "the second stage never started")
-                time.sleep(0.01)
-            process.send_signal(signal.SIGINT)
-            printed, errors = process.communicate(timeout=60)
-        finally:
-            process.kill()
+    build("count: 100, pause: 1ms", "count: 1, pause: 500ms")
 
-    expect(not printed, f"the calibration went on after Ctrl-C: {printed}")
-    expect(process.returncode == -signal.SIGINT, f"it ended with {process.returncode}: {errors}")
-    expect(not errors, f"Ctrl-C was reported as a fault: {errors}")
-    expect(timer.read_text() == "500\n", "Ctrl-C left the motor running")
+    def interrupt(number, meanwhile=lambda: None):
+        """Sends the signal once the timer holds 600, and returns what the program then logs."""
+        timer.write_text("")
+        with subprocess.Popen(
+            ["tmp/main"],
+            cwd=program.folder,
+            stdout=subprocess.PIPE,
+            stderr=subprocess.PIPE,
+            text=True,
+            preexec_fn=lambda: signal.signal(number, signal.SIG_DFL),
+        ) as process:
+            try:
+                deadline = time.monotonic() + 30
+                while timer.read_text() != "600\n":
+                    expect(time.monotonic() < deadline, "the third stage never started")
+                    time.sleep(0.01)
+                meanwhile()
+                process.send_signal(number)
+                printed, errors = process.communicate(timeout=60)
+            finally:
+                process.kill()
+
+        expect(not printed, f"the calibration went on after {number.name}: {printed}")
+        expect(process.returncode == -number, f"it ended with {process.returncode}: {errors}")
+        return errors
+
+    for number in [signal.SIGINT, signal.SIGTERM]:
+        errors = interrupt(number)
+        expect(not errors, f"{number.name} was reported as a fault: {errors}")
+        expect(timer.read_text() == "500\n", f"{number.name} left the motor running")
+
+        gone = program.folder / "gone"
+        errors = interrupt(number, lambda: timer.parent.rename(gone))
+        gone.rename(timer.parent)
+        expect(
+            "couldn't write the timer" in errors and "that the motor has stopped" in errors,
+            f"{number.name} left the timer at {timer.read_text().strip()}, and it said {errors!r}",
+        )
