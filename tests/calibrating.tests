@@ -139,6 +139,28 @@ test "a bad command or count is refused, and nothing is touched" {
   expect run(edit driver, [(10, 10)]) == [555]
 }
 
+test "a command that would write 0 or the whole period is refused, ahead of a bad count" {
+  (period, command) = each((1000, 1_000_000), (1000, 999_001), (100, 990_001))
+  var driver = Driver(timer, sensor, Settings { ..guess, period: u32(period) })
+  script_steady([0, 2760, 6000, -2760, -6000])
+  too_hard = CalibrationPlan { ..plan, command: Duty(command), limit: 8000, count: each(2, 0) }
+  expect driver.calibrate(too_hard) fails :bad_command
+  expect CurrentSensor.read_current never called and PwmTimer.write_compare never called
+}
+
+test "a command that leaves one tick at each end of the period is accepted" {
+  hardest = CalibrationPlan { ..plan, command: 999_000, limit: 8000 }
+  var driver = Driver(timer, sensor, guess)
+  script_steady([0, 2760, 5748, -2760, -5748])
+  expect driver.calibrate(hardest).dead_time == 20
+  expect PwmTimer.written(timer) == [500, 750, 999, 250, 1, 500]
+
+  var coarse = Driver("/dev/pwm1", sensor, Settings { ..guess, period: 100 })
+  script_steady([0, 2760, 5640, -2760, -5640])
+  expect coarse.calibrate(CalibrationPlan { ..hardest, command: 990_000 }).dead_time == 2
+  expect PwmTimer.written("/dev/pwm1") == [50, 75, 99, 25, 1, 50]
+}
+
 test "a calibration drops the correction, and leaves the direction" {
   var driver = Driver(timer, sensor, guess)
   expect run(edit driver, [(10, 300)]) == [555]
