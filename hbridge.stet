@@ -261,6 +261,9 @@ fn Driver.measure(edit self, plan: CalibrationPlan) -> Settings fails Calibratio
         <= duty.to_compare(plan.command, start.period)
   }
 
+  // The timer keeps switching, so every stage loses the dead time that's being measured.
+  claim before PwmTimer.write_compare(_, compare) { 0 < compare < start.period }
+
   // However it went, the midpoint is sent last, and it's reported if the timer didn't take that.
   claim if is_allowed {
     last PwmTimer.write_compare(_, compare) returned answer
