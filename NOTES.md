@@ -28,8 +28,8 @@ period, and never has it.
 7. The package's own code in a step or a stop never touches the heap, and never panics.
 8. Inside the band, a correction never works against the command. One that opposes the assumed
    direction is written exactly uncorrected.
-9. Calibrating never drives harder than the test command, and however it ends, the last value that
-   it sends is the midpoint.
+9. Calibrating never drives harder than the test command, and never puts the timer at 0 or at the
+   whole period. However it ends, the last value that it sends is the midpoint.
 10. Only a calibration that succeeds changes a driver's settings, and nothing changes its period or
     its trim.
 11. The package needs no grant but `may use tasks`.
@@ -51,8 +51,9 @@ period, and never has it.
   outside it. The direction stays as it was.
 
 ## Calibrating
-- A test command that isn't positive, or a count that isn't from 1 to 1000, is refused with nothing
-  touched. If both are wrong, the command is reported.
+- A test command that isn't positive, or that would write 0 or the whole period in either direction,
+  is refused with nothing touched. So is a count that isn't from 1 to 1000. If both are wrong, the
+  command is reported.
 - The five stages are zero, half the test command (rounded toward zero), all of it, minus half and
   minus all. Each writes once, with no correction or trim, and takes twice the count of readings,
   pausing before each. The second half of them are *counted*, and give the stage's exact mean.

@@ -11,7 +11,7 @@ import ./hbridge { Cause }
 pub const max_count = 1000
 
 pub data CalibrationPlan {
-  command: Duty,  // The test command, which has to be positive.
+  command: Duty,  // The test command. It has to be positive, and mustn't write the whole period.
   limit: u32,  // The most milliamps that any reading may be from the offset.
   count: Int,  // Each stage lets this many readings go by, and then counts as many. From 1 to 1000.
   pause: Duration,  // The wait before each reading.
@@ -32,7 +32,9 @@ pub type CalibrationFailure =
 pub CalibrationFailure is Shown {
   fn text(self) -> Text {
     match self {
-      :bad_command => "the calibration was refused: check that its test command is positive"
+      :bad_command =>
+        "the calibration was refused: check that its test command is positive, and low enough not "
+          + "to put the timer at 0 or at the whole period"
       :bad_count => "the calibration was refused: check that its count is from 1 to {max_count}"
       :over_limit =>
         "the current went over the limit: check the wiring for a short, and that the limit allows "

@@ -242,9 +242,13 @@ fn stop_afresh(timer: Path, sensor: Path, settings: Settings) {
 // Does all of a calibration, apart from taking on its settings.
 fn Driver.measure(edit self, plan: CalibrationPlan) -> Settings fails CalibrationFailure {
   spec start = (old @compensator).settings
-  spec is_allowed = plan.command > 0 and 1 <= plan.count <= 1000
+  spec lowest = duty.to_compare(-plan.command, start.period)
+  spec highest = duty.to_compare(plan.command, start.period)
+  spec is_good_command = plan.command > 0 and lowest > 0 and highest < start.period
+  spec is_allowed = is_good_command and 1 <= plan.count <= 1000
 
   // A plan that's refused touches nothing.
+  claim (fails :bad_command) == not is_good_command
   claim (fails :bad_command or fails :bad_count) == not is_allowed
   claim if not is_allowed {
     @compensator == old @compensator
@@ -255,10 +259,7 @@ fn Driver.measure(edit self, plan: CalibrationPlan) -> Settings fails Calibratio
   // It never drives harder than the test command, either way.
   claim before CurrentSensor.read_current(device) { device == old @sensor }
   claim before PwmTimer.write_compare(device, compare) {
-    device == old @timer
-      and duty.to_compare(-plan.command, start.period)
-        <= compare
-        <= duty.to_compare(plan.command, start.period)
+    device == old @timer and lowest <= compare <= highest
   }
 
   // The timer keeps switching, so every stage loses the dead time that's being measured.
@@ -280,7 +281,11 @@ fn Driver.measure(edit self, plan: CalibrationPlan) -> Settings fails Calibratio
       and result.band >= start.band
   }
 
-  if plan.command <= 0 { fail :bad_command }
+  // Rounding favors neither direction, so reverse reaches 0 just when forward reaches the period.
+  if plan.command <= 0 or @compensator.untrimmed(plan.command) == @compensator.settings.period {
+    fail :bad_command
+  }
+
   if not (1 <= plan.count <= calibration.max_count) { fail :bad_count }
 
   stages = @run_stages(plan) catch failure {

@@ -180,12 +180,12 @@ test "the largest plan and the most extreme readings don't overflow" {
   }
 
   largest = CalibrationPlan {
-    command: hbridge.full_duty,
+    command: hbridge.full_duty - 1,
     limit: 0xffff_ffff,
     count: 1000,
     pause: 1h,
   }
 
-  expect driver.calibrate(largest) == Settings { ..settings, dead_time: 0x3fff_ffff }
+  expect driver.calibrate(largest) == Settings { ..settings, dead_time: 0x3fff_f79c }
   expect CurrentSensor.unread(sensor) == 0
 }

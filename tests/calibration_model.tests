@@ -27,9 +27,15 @@ fn nearest(top: Int, bottom: Int, rank: pure fn(Int) -> Int) -> Int {
 }
 
 fn Model.calibrate(edit self, before: Settings, plan: CalibrationPlan, script: [Int?]) -> Outcome {
+  untrimmed = Compensator(Settings { ..before, trim: 0 })
+  for command in [plan.command, -plan.command] {
+    compare = untrimmed.uncorrected(Duty(command))
+    if compare == 0 or compare == before.period { return :failure(:bad_command) }
+  }
+
   var offset = before.offset, band = Int(before.band), means = List<Int>()
   for command in [0, plan.command / 2, plan.command, -(plan.command / 2), -plan.command] {
-    @written.push(Compensator(Settings { ..before, trim: 0 }).uncorrected(Duty(command)))
+    @written.push(untrimmed.uncorrected(Duty(command)))
     var taken = List<Int>()
     for _ in 0..2 * plan.count {
       @reads += 1
@@ -107,7 +113,8 @@ test "a calibration agrees with the model" (
   outcome = Outcome.settings(driver.calibrate(plan)) catch failure { Outcome.failure(failure) }
 
   expect outcome == expected
-  expect PwmTimer.written("/dev/pwm0") == model.written + [before.period / 2]
+  closing: List<u32> = if expected is :failure(:bad_command) { [] } else { [before.period / 2] }
+  expect PwmTimer.written("/dev/pwm0") == model.written + closing
   expect CurrentSensor.unread("/dev/adc0") == script.size - model.reads
   expect driver.compensator.settings == if expected is :settings(after) { after } else { before }
 }
