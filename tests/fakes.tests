@@ -1,6 +1,8 @@
-import hbridge { CurrentSensor, PwmTimer }
+import hbridge { CurrentSensor, Driver, PwmTimer, Settings }
 
 with hbridge
+
+const settings = Settings { period: 1000, dead_time: 20, band: 25 }
 
 test "the fake timer records each device's writes in order" {
   expect PwmTimer.write_compare("/dev/pwm0", 7) == :done
@@ -46,4 +48,30 @@ test "the fake sensor plays each device's script in order" {
   expect CurrentSensor.read_current("/dev/adc0") == :failed
   expect CurrentSensor.read_current("/dev/adc0") == :milliamps(3)
   expect CurrentSensor.unread("/dev/adc0") == 0
+}
+
+fn numbered_driver(number: Int) -> Driver { Driver("pwm{number}", "adc{number}", settings) }
+
+test "a path with a number put in is the same device as one that's written out" {
+  var driver = numbered_driver(0)
+  CurrentSensor.script("adc0", [300])
+  expect driver.step(hbridge.full_duty) == 1000
+  expect PwmTimer.written("pwm0") == [1000] and PwmTimer.written("./pwm0") == [1000]
+  expect CurrentSensor.unread("adc0") == 0
+  expect PwmTimer.written(each("pwm1", "/pwm0", "/dev/pwm0")) == []
+}
+
+test "breaking a timer breaks it for a path with a number put in" {
+  var driver = numbered_driver(0)
+  CurrentSensor.script("adc0", [300])
+  PwmTimer.set_broken("pwm0", true)
+  expect driver.step(hbridge.full_duty) fails :timer(:failed)
+}
+
+test "a folder may end in a slash" {
+  folder: Path = "/sys/class/motor/"
+  var driver = Driver("{folder}/compare", "/dev/adc0", settings)
+  CurrentSensor.script("/dev/adc0", [300])
+  expect driver.step(hbridge.full_duty) == 1000
+  expect PwmTimer.written("/sys/class/motor/compare") == [1000]
 }
