@@ -75,3 +75,76 @@ test "a folder may end in a slash" {
   expect driver.step(hbridge.full_duty) == 1000
   expect PwmTimer.written("/sys/class/motor/compare") == [1000]
 }
+
+// There are few names, so that two paths often lead to the same device.
+type Start = root | here | written | numbered
+type Step = slash | dot | up | written | numbered | other
+type Steps = List<Step> where it.size <= 3
+type Spelling { start: Start, steps: Steps }
+
+fn Spelling.path(self) -> Path {
+  number = 0
+  var path: Path = match @start {
+    :root => "/"
+    :here => "."
+    :written => "pwm0"
+    :numbered => "pwm{number}"
+  }
+
+  for step in @steps {
+    path = match step {
+      :slash => "{path}/"
+      :dot => "{path}/."
+      :up => "{path}/.."
+      :written => "{path}/pwm0"
+      :numbered => "{path}/pwm{number}"
+      :other => "{path}/.pwm0"
+    }
+  }
+
+  path
+}
+
+// Says where a path leads from how it was built, without looking at its text.
+fn Spelling.route(self) -> List<Text> {
+  var route: List<Text> = match @start {
+    :root => ["root"]
+    :here => []
+    :written | :numbered => ["pwm0"]
+  }
+
+  for step in @steps {
+    match step {
+      :slash | :dot => {}
+      :written | :numbered => route.push("pwm0")
+      :up | :other => route.push(step.name)
+    }
+  }
+
+  route
+}
+
+test "two paths are one device exactly when they differ only by slashes and dots" (
+  ours: Spelling,
+  theirs: Spelling,
+) {
+  (path, other) = (ours.path(), theirs.path())
+
+  // Stet makes some of these invalid, as with a dot after a name from data, and those name nothing.
+  if not (path.is_valid() and other.is_valid()) { return }
+  is_same = ours.route() == theirs.route()
+
+  expect PwmTimer.write_compare(path, 7) == :done
+  expect PwmTimer.written(other).size == if is_same { 1 } else { 0 }
+  PwmTimer.set_broken(other, true)
+  expect (PwmTimer.write_compare(path, 8) is :failed) == is_same
+  PwmTimer.set_broken(path, false)
+  expect (PwmTimer.write_compare(other, 9) is :done) == is_same
+
+  CurrentSensor.script(path, [1])
+  CurrentSensor.script_failure(path)
+  CurrentSensor.script(other, [2])
+  expect CurrentSensor.unread(other) == if is_same { 3 } else { 1 }
+  expect CurrentSensor.read_current(other) == :milliamps(if is_same { 1 } else { 2 })
+  expect CurrentSensor.unread(path) == 2
+}
