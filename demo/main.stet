@@ -16,7 +16,13 @@ const guess = Settings { ..board, dead_time: 23 }
 
 // A bridge and a motor whose shaft is held still. Each read first runs it for one cycle, so it
 // needs no real time to settle.
-type Bench { offset: Milliamps, compare: u32 = board.period / 2, volts: F64 = 0.0, amps: F64 = 0.0 }
+type Bench {
+  offset: Milliamps,
+  dead_time: u32 = board.dead_time,
+  compare: u32 = board.period / 2,
+  volts: F64 = 0.0,
+  amps: F64 = 0.0,
+}
 
 Bench is PwmTimer {
   fn write_compare(edit self, _device: Path, compare: u32) -> PwmTimer.write_compare {
@@ -27,7 +33,7 @@ Bench is PwmTimer {
 
 Bench is CurrentSensor {
   fn read_current(edit self, _device: Path) -> CurrentSensor.read_current {
-    lost_ticks = F64(board.dead_time) * (@amps / ripple_amps).clamp(-1.0, 1.0)
+    lost_ticks = F64(@dead_time) * (@amps / ripple_amps).clamp(-1.0, 1.0)
     @volts = supply_volts * (2.0 * (F64(@compare) - lost_ticks) / F64(board.period) - 1.0)
 
     // The winding's inductance lets the current move only part of the way in a cycle.

@@ -1,5 +1,7 @@
 import system { FakeLog, FakeStdout }
 
+const plan = CalibrationPlan { command: 200_000, limit: 2000, count: 200, pause: 0s }
+
 test "a motor that slows down gets the voltage that's wanted, to the lowest speeds" {
   var stdout = FakeStdout.new()
   code = with Console = edit stdout, Log = FakeLog.new() { main() }
@@ -38,12 +40,12 @@ test "too little settling makes the dead time too long" {
   expect [20, 50, 100].map(count => calibrated(count).dead_time) == [29, 21, 20]
 }
 
-// A bench whose bridge puts out 3 ticks less than it's told to, whichever way the current flows.
-type LeaningBench { bench: Bench = Bench { offset: 0 } }
+// A bench whose bridge puts out fewer ticks than it's told to, whichever way the current flows.
+type LeaningBench { bench: Bench = Bench { offset: 0 }, lean: u32 = 3 }
 
 LeaningBench is PwmTimer {
   fn write_compare(edit self, _device: Path, compare: u32) -> PwmTimer.write_compare {
-    @bench.compare = compare - 3
+    @bench.compare = compare - @lean
     :done
   }
 }
@@ -70,6 +72,14 @@ fn leaning_volts(trim: Int) -> List<Text> {
 test "a motor that's weaker forward is evened out by raising the trim" {
   expect leaning_volts(0) == ["0.65", "-0.79", "-0.07"]
   expect leaning_volts(3) == ["0.72", "-0.72", "-0.01"]
+}
+
+test "calibrating takes a lean for the sensor's offset, even with the right trim" {
+  settings = Settings { ..board, dead_time: 2, trim: each(0, 5) }
+  var leaning = LeaningBench { bench: Bench { offset: 0, dead_time: 2 }, lean: 5 }
+  var driver = Driver("/dev/pwm0", "/dev/adc0", settings)
+  measured = with PwmTimer, CurrentSensor = edit leaning { driver.calibrate(plan) }
+  expect measured == Settings { ..settings, offset: -36 }
 }
 
 // A bench whose shaft turns. Its back-EMF is taken off the voltage that drives the current.
@@ -122,7 +132,7 @@ test "a turning motor that slows down ends as it does from rest" {
 test "a small command straight after a calibration ends as it does from rest" {
   var bench = Bench { offset: 0 }, driver = Driver("/dev/pwm0", "/dev/adc0", board)
   with PwmTimer, CurrentSensor = edit bench {
-    _ = driver.calibrate(CalibrationPlan { command: 200_000, limit: 2000, count: 200, pause: 0s })
+    _ = driver.calibrate(plan)
     for _ in 0..200 { _ = driver.step(60_000) }
   }
 
