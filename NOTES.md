@@ -1,13 +1,5 @@
 # Notes
 
-## Open question
-**Should a zero command inside the band be trimmed?** The ticket for the trim adds it to every step.
-But SPEC.md says that a zero command with the current inside the band always writes exactly the
-uncorrected midpoint (rule 4), and the ticket neither names that rule nor has a case for it. So the
-rule is kept: with a period of 1000 and a trim of 3, that step writes 500, as a stop does, and not
-503. The cost is that a bridge still leans while it idles. If the lean alone can push the current
-out of the band, the trim will come and go at a zero command. To trim it too, SPEC.md has to change.
-
 ## Rules that must always hold
 In every rule, the *current* is exactly the reading less the offset, however extreme either is.
 The trim isn't a correction, so an *uncorrected* command still has it. The *midpoint* is half the

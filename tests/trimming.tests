@@ -73,7 +73,7 @@ test "a zero command is trimmed outside the band" {
   expect PwmTimer.written(timer) == [523, 483]
 }
 
-// SPEC.md's rule outranks the trim. NOTES.md asks the owner about it.
+// SPEC.md's rule outranks the trim.
 test "a zero command inside the band writes exactly the midpoint, whatever the trim" {
   given = Settings { ..settings, trim: each(3, -3, 499, -499) }
   reading = each(-25, 0, 25)
