@@ -189,3 +189,39 @@ test "the largest plan and the most extreme readings don't overflow" {
   expect driver.calibrate(largest) == Settings { ..settings, dead_time: 0x3fff_f79c }
   expect CurrentSensor.unread(sensor) == 0
 }
+
+test "a sensor that clips spoils the dead time, and hides a current that's over the limit" {
+  var driver = Driver(timer, sensor, Settings { ..guess, dead_time: 20 })
+  script_steady([0, 360, 800, -360, -800])  // The full commands really drive 960 mA.
+  expect driver.calibrate(CalibrationPlan { ..plan, limit: 900 })
+    == Settings { period: 1000, dead_time: 9, band: 25, offset: 0 }
+}
+
+test "one spike in the first stage widens the band, and calibrating again doesn't narrow it" {
+  var driver = Driver(timer, sensor, Settings { ..guess, dead_time: 20 })
+  for (last, offset) in [(170, 1), (0, 0)] {
+    CurrentSensor.script(sensor, List.filled(399, 0) + [last])
+    for level in [360, 960, -360, -960] { CurrentSensor.script(sensor, [level; 400]) }
+    expect driver.calibrate(CalibrationPlan { ..plan, count: 200 })
+      == Settings { period: 1000, dead_time: 20, band: 338, offset }
+  }
+}
+
+test "with an odd period, a calibration and a stop have their midpoint on the tick below" {
+  var driver = Driver(timer, sensor, Settings { ..guess, period: 999, dead_time: 20 })
+  script_steady([0, 360, 960, -360, -960])
+  expect driver.calibrate(plan).dead_time == 19
+  expect PwmTimer.written(timer) == [499, 549, 599, 450, 400, 499]
+  driver.stop()
+  expect PwmTimer.written(timer)[6..] == [499]
+}
+
+test "a calibration that fails drops the correction too, and leaves the direction and the trim" {
+  var driver = Driver(timer, sensor, Settings { ..guess, dead_time: 20, trim: 3 })
+  expect run(edit driver, [(10, 300)]) == [573]
+  CurrentSensor.script(sensor, [2001])
+  expect driver.calibrate(plan) fails :over_limit
+  expect driver.compensator.direction == :forward
+  expect run(edit driver, [(10, 10), (10, 26)]) == [553, 573]
+  expect PwmTimer.written(timer) == [573, 500, 500, 553, 573]
+}

@@ -138,3 +138,24 @@ test "a canceled task can stop the motor, by itself or in a cleanup" {
 
   expect PwmTimer.written(timer) == [500, 500]
 }
+
+test "a stop that fails leaves no correction to hold" {
+  var driver = Driver(timer, sensor, Settings { ..settings, band: 25 })
+  CurrentSensor.script(sensor, [300, 10])
+  _ = driver.step(100_000)
+  PwmTimer.set_broken(timer, true)
+  expect driver.stop() fails :timer(:failed)
+  PwmTimer.set_broken(timer, false)
+  _ = driver.step(100_000)
+  expect PwmTimer.written(timer) == [570, 550]
+}
+
+test "after another driver's stop, a driver still holds its correction" {
+  trimmed = Settings { ..settings, band: 25, trim: 3 }
+  var driver = Driver(timer, sensor, trimmed), stopper = Driver(timer, sensor, trimmed)
+  CurrentSensor.script(sensor, [300, 0])
+  _ = driver.step(100_000)
+  stopper.stop()
+  _ = driver.step(100_000)
+  expect PwmTimer.written(timer) == [573, 500, 573]
+}

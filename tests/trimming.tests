@@ -154,3 +154,12 @@ test "a calibration and a stop aren't trimmed, and the driver keeps its trim" {
   driver.stop()
   expect PwmTimer.written(timer)[6..] == [573, 500]
 }
+
+test "too large a trim powers the motor at a zero command, except inside the band" {
+  var driver = Driver(timer, sensor, Settings { ..settings, dead_time: 499, trim: 499 })
+  expect run(edit driver, [(0, 300), (0, -300)]) == [1, -499]
+  CurrentSensor.script_failure(sensor)
+  expect driver.step(0) fails :sensor(:failed)
+  _ = run(edit driver, [(0, 0)])
+  expect PwmTimer.written(timer) == [1000, 500, 999, 500]
+}
