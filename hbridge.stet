@@ -5,9 +5,11 @@ pub module
 must not panic
 
 import tasks
-import ./calibration { Counted, Stages }
 import ./compensator
 import ./duty
+import ./faults
+import ./fitting { Counted, Stages }
+import ./plan { max_count }
 
 pub const full_duty = duty.full_duty
 pub type Duty = duty.Duty
@@ -17,8 +19,10 @@ pub type Settings = compensator.Settings
 pub type DeadTimeTooLong = compensator.DeadTimeTooLong
 pub type TrimTooLarge = compensator.TrimTooLarge
 pub type Compensator = compensator.Compensator
-pub type CalibrationPlan = calibration.CalibrationPlan
-pub type CalibrationFailure = calibration.CalibrationFailure
+pub type Cause = faults.Cause
+pub type Fault = faults.Fault
+pub type CalibrationPlan = plan.CalibrationPlan
+pub type CalibrationFailure = plan.CalibrationFailure
 
 // The operations of these ports may wait, so that a provider can use a device file. They have no
 // `reads` or `writes` verbs, because a package that calls such an operation can only be added as
@@ -37,23 +41,6 @@ pub port CurrentSensor {
 
 // Only this method writes to a timer, and its callers prove that the value is within the period.
 claim never uses PwmTimer except [Driver.write]
-
-// Why a device didn't answer. The last three come from a wait that was interrupted, or that broke.
-pub type Cause = failed | timed_out | canceled | malformed
-
-// After a sensor fault, the command has been written uncorrected. After a timer fault, the timer
-// may still have its earlier value. If both devices fail, the timer's fault is the one that's
-// reported.
-pub type Fault = sensor(Cause) | timer(Cause)
-
-pub Fault is Shown {
-  fn text(self) -> Text {
-    match self {
-      :sensor(cause) => "couldn't read the motor's current ({cause}), so the duty is uncorrected"
-      :timer(cause) => "couldn't write the timer's compare value ({cause})"
-    }
-  }
-}
 
 // Drives one motor. It's unique because a copy wouldn't know what the original had since applied.
 pub unique type Driver {
@@ -286,7 +273,7 @@ fn Driver.measure(edit self, plan: CalibrationPlan) -> Settings fails Calibratio
     fail :bad_command
   }
 
-  if not (1 <= plan.count <= calibration.max_count) { fail :bad_count }
+  if not (1 <= plan.count <= max_count) { fail :bad_count }
 
   stages = @run_stages(plan) catch failure {
     @end_calibration()
@@ -295,18 +282,18 @@ fn Driver.measure(edit self, plan: CalibrationPlan) -> Settings fails Calibratio
 
   @end_calibration()
   fail_if_interrupted()
-  calibration.fit(@compensator.settings, plan.command, stages)
+  fitting.fit(@compensator.settings, plan.command, stages)
 }
 
 fn Driver.run_stages(edit self, plan: CalibrationPlan) -> Stages fails CalibrationFailure {
-  proved require 1 <= plan.count <= calibration.max_count
+  proved require 1 <= plan.count <= max_count
 
   claim if succeeds {
-    calibration.is_within(result.full, calibration.offset_of(result.zero), plan.limit)
+    fitting.is_within(result.full, fitting.offset_of(result.zero), plan.limit)
   }
 
   zero = @run_stage(plan, 0, @compensator.settings.offset)
-  offset = calibration.offset_of(zero)
+  offset = fitting.offset_of(zero)
   half = @run_stage(plan, plan.command / 2, offset)
   full = @run_stage(plan, plan.command, offset)
   minus_half = @run_stage(plan, -plan.command / 2, offset)
@@ -317,10 +304,10 @@ fn Driver.run_stages(edit self, plan: CalibrationPlan) -> Stages fails Calibrati
 // Holds one command, and returns the readings that came after the current had time to settle.
 fn Driver.run_stage(edit self, plan: CalibrationPlan, command: Duty, offset: Milliamps) -> Counted
     fails CalibrationFailure {
-  proved require 1 <= plan.count <= calibration.max_count
+  proved require 1 <= plan.count <= max_count
 
   claim if succeeds {
-    result.size == plan.count and calibration.is_within(result, offset, plan.limit)
+    result.size == plan.count and fitting.is_within(result, offset, plan.limit)
   }
 
   fail_if_interrupted()
