@@ -104,7 +104,7 @@ fn Driver.measure(edit self, plan: CalibrationPlan) -> Settings fails Calibratio
   }
 
   @end_calibration()
-  fail_if_interrupted()
+  if interruption() is some(failure) { fail failure }
   fitting.fit(@compensator.settings, plan.command, stages)
 }
 
@@ -133,13 +133,15 @@ fn Driver.run_stage(edit self, plan: CalibrationPlan, command: Duty, offset: Mil
     result.size == plan.count and fitting.is_within(result, offset, plan.limit)
   }
 
-  fail_if_interrupted()
+  if interruption() is some(failure) { fail failure }
   @write_untrimmed(command) catch fault { fail stage_failure(fault) }
 
   var counted = List<Milliamps>()
   for index in 0..2 * plan.count {
     invariant counted.size == max(index - plan.count, 0)
 
+    // A pause also ends early if the wait itself breaks (`:malformed`), with no interruption. The
+    // current may not have settled, and no device is at fault, so that's reported as a cancel.
     if tasks.sleep(plan.pause) is not :woke { fail interruption() else :canceled }
     reading = read_current(@sensor) catch fault { fail stage_failure(fault) }
     if (i128(reading) - offset).abs() > plan.limit { fail :over_limit }
@@ -149,30 +151,25 @@ fn Driver.run_stage(edit self, plan: CalibrationPlan, command: Duty, offset: Mil
   counted
 }
 
+// The motor may still be driven if this fails, so the timer is blamed even after an interruption.
 fn Driver.end_calibration(edit self) fails CalibrationFailure {
-  @stop() catch fault { fail failure_of(fault) }
+  @stop() catch fault {
+    :timer(cause) = fault else never
+    fail :timer(cause)
+  }
 }
 
+// Returns the task's cancel or deadline, if it has had one. A device may answer as usual after
+// either, and a wait may answer `:canceled` for a deadline, so only the task can tell.
 fn interruption() -> CalibrationFailure? {
   if try tasks.cancel_reason() is :timed_out { :timed_out } else { :canceled }
 }
 
-// It asks the task, since a device may answer as usual after a cancel or a deadline.
-fn fail_if_interrupted() fails CalibrationFailure {
-  if interruption() is some(failure) { fail failure }
-}
-
-// A device isn't blamed for a call that a cancel or a deadline cut short.
+// Names a stage's fault. A device isn't blamed for a call that an interruption cut short.
 fn stage_failure(fault: Fault) -> CalibrationFailure {
   match fault {
-    :sensor(:timed_out | :canceled) | :timer(:timed_out | :canceled) =>
-      interruption() else failure_of(fault)
-    else => failure_of(fault)
-  }
-}
-
-fn failure_of(fault: Fault) -> CalibrationFailure {
-  match fault {
+    :sensor(:timed_out | :canceled) | :timer(:timed_out | :canceled)
+      if interruption() is some(failure) => failure
     :sensor(cause) => :sensor(cause)
     :timer(cause) => :timer(cause)
   }

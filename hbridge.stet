@@ -182,6 +182,7 @@ pub fn Driver.stop(edit self) fails Fault uses PwmTimer {
   }
 
   claim succeeds == (PwmTimer.write_compare returned :done)
+  claim succeeds or fails :timer(_)
   claim @compensator.correction == 0 and @compensator.direction == old @compensator.direction
 
   as_cleanup(() => @write_untrimmed(0))

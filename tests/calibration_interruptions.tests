@@ -145,6 +145,13 @@ test "a device that times out by itself is still blamed" {
   expect driver.calibrate(plan) fails :timer(:timed_out)
 }
 
+test "if the closing write is cut short after an interruption, the timer is still blamed" {
+  var driver = Driver(timer, sensor, guess)
+  cause = each(hbridge.Cause.timed_out, :canceled)
+  PwmTimer.write_compare.answer_next(if cause is :timed_out { :timed_out } else { :canceled })
+  expect interrupted(edit driver, :deadline, 0s) == some(:timer(cause))
+}
+
 fn calibrate_motor(own_timer: Path, own_sensor: Path) -> Settings {
   var driver = Driver(own_timer, own_sensor, guess)
   driver.calibrate(plan)
