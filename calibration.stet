@@ -92,7 +92,7 @@ fn Driver.measure(edit self, plan: CalibrationPlan) -> Settings fails Calibratio
   }
 
   // Rounding favors neither direction, so reverse reaches 0 just when forward reaches the period.
-  if plan.command <= 0 or @compensator.untrimmed(plan.command) == @compensator.settings.period {
+  if plan.command <= 0 or @compensator.bare(plan.command) == @compensator.settings.period {
     fail :bad_command
   }
 
@@ -134,7 +134,7 @@ fn Driver.run_stage(edit self, plan: CalibrationPlan, command: Duty, offset: Mil
   }
 
   if interruption() is some(failure) { fail failure }
-  @write_untrimmed(command) catch fault { fail stage_failure(fault) }
+  @write_without_correction(@compensator.bare(command)) catch fault { fail stage_failure(fault) }
 
   var counted = List<Milliamps>()
   for index in 0..2 * plan.count {

@@ -3,6 +3,9 @@
 // The bridge's output is positive for `compare` ticks of each period, and negative for the rest.
 // While both switches are off, the diodes put the output on the rail that opposes the current. So a
 // forward current loses one dead time from the positive part, and a reverse current adds one.
+//
+// A command's value is built up in three steps. Its *bare* value is just its ticks,
+// its *uncorrected* value adds the trim to that, and its *corrected* value adds the correction too.
 
 import ./duty { Duty }
 
@@ -97,7 +100,7 @@ pub fn Compensator.new(settings: Settings) -> Compensator fails DeadTimeTooLong 
 }
 
 // Returns the compare value for a command, with no correction and no trim.
-internal fn Compensator.untrimmed(self, command: Duty) -> u32 {
+internal fn Compensator.bare(self, command: Duty) -> u32 {
   duty.to_compare(command, @settings.period)
 }
 
@@ -110,7 +113,7 @@ pub fn Compensator.uncorrected(self, command: Duty) -> u32 {
   claim never frees
   claim result == (duty.to_compare(command, period) + @settings.trim).clamp(0, period)
 
-  u32((Int(@untrimmed(command)) + @settings.trim).clamp(0, @settings.period))
+  u32((Int(@bare(command)) + @settings.trim).clamp(0, @settings.period))
 }
 
 // Returns this cycle's corrected compare value, and remembers its correction as applied. The
@@ -118,12 +121,13 @@ pub fn Compensator.uncorrected(self, command: Duty) -> u32 {
 pub fn Compensator.correct(edit self, command: Duty, reading: Milliamps) -> u32 {
   spec current = reading - (old @settings).offset
   spec band = (old @settings).band
-  spec plain = (old self).uncorrected(command)
+  spec uncorrected = (old self).uncorrected(command)
 
   claim never allocates
   claim never frees
   claim @settings == old @settings
-  claim @correction == if -band <= current <= band and command == 0 { 0 } else { result - plain }
+  claim @correction
+    == if -band <= current <= band and command == 0 { 0 } else { result - uncorrected }
 
   claim 0 <= result <= @settings.period
 
@@ -134,11 +138,11 @@ pub fn Compensator.correct(edit self, command: Duty, reading: Milliamps) -> u32 
 
   // Outside the band, all of the dead time is made up that the period has room for.
   claim if current > band {
-    @direction is :forward and result == min(plain + @settings.dead_time, @settings.period)
+    @direction is :forward and result == min(uncorrected + @settings.dead_time, @settings.period)
   }
 
   claim if current < -band {
-    @direction is :reverse and result == max(plain - @settings.dead_time, 0)
+    @direction is :reverse and result == max(uncorrected - @settings.dead_time, 0)
   }
 
   // Inside it, the correction never grows or changes sides. A zero or opposing command drops it.
@@ -148,39 +152,41 @@ pub fn Compensator.correct(edit self, command: Duty, reading: Milliamps) -> u32 
 
   claim if -band <= current <= band and command != 0 {
     if command * @direction.sign() < 0 {
-      result == plain
+      result == uncorrected
     } else {
-      result == (plain + old @correction).clamp(0, @settings.period)
+      result == (uncorrected + old @correction).clamp(0, @settings.period)
     }
   }
 
   claim if -band <= current <= band and command == 0 { result == @settings.period / 2 }
 
   // Inside the band, a correction never works against the command, which could stall the motor.
-  claim if -band <= current <= band and command > 0 { result >= plain }
-  claim if -band <= current <= band and command < 0 { result <= plain }
+  claim if -band <= current <= band and command > 0 { result >= uncorrected }
+  claim if -band <= current <= band and command < 0 { result <= uncorrected }
 
-  var uncorrected = Int(@uncorrected(command))
+  uncorrected = Int(@uncorrected(command))
   measured = @settings.current(reading)
 
-  var wanted = 0
-  if measured > @settings.band {
+  // Each case gives the value to start from, and the correction that it wants.
+  (start, wanted) = if measured > @settings.band {
     @direction = :forward
-    wanted = @settings.dead_time
+    (uncorrected, Int(@settings.dead_time))
   } else if measured < -Int(@settings.band) {
     @direction = :reverse
-    wanted = -Int(@settings.dead_time)
+    (uncorrected, -Int(@settings.dead_time))
   } else if command == 0 {
     // SPEC.md has this write exactly the midpoint, so it doesn't get the trim either.
-    uncorrected = @untrimmed(0)
-  } else if not @direction.opposes(command) {
-    // It isn't held against a command, since that would stall a motor that's slowing or reversing.
-    wanted = @correction
+    (Int(@bare(0)), 0)
+  } else if @direction.opposes(command) {
+    // Holding the correction against a command would stall a motor that's slowing or reversing.
+    (uncorrected, 0)
+  } else {
+    (uncorrected, @correction)
   }
 
   // Near full duty the period has no room for all of the correction, and only what fits is applied.
-  compare = (uncorrected + wanted).clamp(0, @settings.period)
-  @correction = compare - uncorrected
+  compare = (start + wanted).clamp(0, @settings.period)
+  @correction = compare - start
   u32(compare)
 }
 

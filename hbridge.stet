@@ -93,7 +93,7 @@ pub fn Driver.step(edit self, command: Duty) -> u32 fails Fault
   spec band = start.settings.band
   spec dead_time = start.settings.dead_time
   spec offset = start.settings.offset
-  spec plain = (duty.to_compare(command, period) + start.settings.trim).clamp(0, period)
+  spec uncorrected = (duty.to_compare(command, period) + start.settings.trim).clamp(0, period)
 
   claim @timer == old @timer and @sensor == old @sensor and @compensator.settings == start.settings
 
@@ -107,26 +107,26 @@ pub fn Driver.step(edit self, command: Duty) -> u32 fails Fault
   // These are about what the timer is sent, so they hold even if the write then fails.
   claim before PwmTimer.write_compare(_, compare) {
     0 <= compare <= period
-      and (plain - dead_time <= compare <= plain + dead_time
+      and (uncorrected - dead_time <= compare <= uncorrected + dead_time
         or (command == 0 and compare == period / 2))
   }
 
   claim before PwmTimer.write_compare(_, compare) {
     every CurrentSensor.read_current(_) returned reading {
       match reading {
-        :milliamps(raw) if raw - offset > band => compare == min(plain + dead_time, period)
-        :milliamps(raw) if raw - offset < -band => compare == max(plain - dead_time, 0)
+        :milliamps(raw) if raw - offset > band => compare == min(uncorrected + dead_time, period)
+        :milliamps(raw) if raw - offset < -band => compare == max(uncorrected - dead_time, 0)
         :milliamps(_) if command == 0 => compare == period / 2
-        :milliamps(_) if command * start.direction.sign() < 0 => compare == plain
-        :milliamps(_) => compare == (plain + start.correction).clamp(0, period)
-        else => compare == plain
+        :milliamps(_) if command * start.direction.sign() < 0 => compare == uncorrected
+        :milliamps(_) => compare == (uncorrected + start.correction).clamp(0, period)
+        else => compare == uncorrected
       }
     }
   }
 
   // Only a current that's been read beyond the band can take anything from the command.
   claim before PwmTimer.write_compare(_, compare) {
-    if (command > 0 and compare < plain) or (command < 0 and compare > plain) {
+    if (command > 0 and compare < uncorrected) or (command < 0 and compare > uncorrected) {
       every CurrentSensor.read_current(_) returned reading {
         reading is :milliamps(raw) and (raw - offset).abs() > band
       }
@@ -147,7 +147,7 @@ pub fn Driver.step(edit self, command: Duty) -> u32 fails Fault
       and every CurrentSensor.read_current(_) returned reading {
         @compensator.correction == match reading {
           :milliamps(raw) if command == 0 and (raw - offset).abs() <= band => 0
-          else => result - plain
+          else => result - uncorrected
         }
       }
   } else {
@@ -161,7 +161,7 @@ pub fn Driver.step(edit self, command: Duty) -> u32 fails Fault
 
   reading = read_current(@sensor) catch fault {
     // The command still goes out, or a dead sensor would leave the motor deaf to a command to stop.
-    despite_deadline(() => @write_uncorrected(command))
+    despite_deadline(() => @write_without_correction(@compensator.uncorrected(command)))
     fail fault
   }
 
@@ -185,7 +185,7 @@ pub fn Driver.stop(edit self) fails Fault uses PwmTimer {
   claim succeeds or fails :timer(_)
   claim @compensator.correction == 0 and @compensator.direction == old @compensator.direction
 
-  as_cleanup(() => @write_untrimmed(0))
+  as_cleanup(() => @write_without_correction(@compensator.bare(0)))
 }
 
 // Past the caller's deadline, only a cleanup can still write. A cancel is left to refuse the write,
@@ -207,16 +207,15 @@ fn read_current(sensor: Path) -> Milliamps fails Fault {
   }
 }
 
-fn Driver.write_uncorrected(edit self, command: Duty) fails Fault {
+// Writes a value that has no correction in it, so that none is left for the next step to hold.
+fn Driver.write_without_correction(edit self, compare: u32) fails Fault {
+  proved require compare <= @compensator.settings.period
+
   @compensator.drop_correction()
-  @write(@compensator.uncorrected(command))
+  @write(compare)
 }
 
-fn Driver.write_untrimmed(edit self, command: Duty) fails Fault {
-  @compensator.drop_correction()
-  @write(@compensator.untrimmed(command))
-}
-
+// If the write fails, the timer may not have the correction, so that's dropped.
 fn Driver.write(edit self, compare: u32) fails Fault {
   proved require compare <= @compensator.settings.period
   claim before PwmTimer.write_compare(device, sent) { device == old @timer and sent == compare }

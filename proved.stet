@@ -25,13 +25,13 @@ pub fn noise_never_adds_correction(
   var last = compensator.correction
   for (command, reading) in cycles {
     // A zero command isn't trimmed here, so all that it's off the midpoint would be correction.
-    plain = if command == 0 {
+    uncorrected = if command == 0 {
       compensator.settings.period / 2
     } else {
       compensator.uncorrected(command)
     }
 
-    applied = Int(compensator.correct(command, reading)) - plain
+    applied = Int(compensator.correct(command, reading)) - uncorrected
     if applied.abs() > last.abs() { return false }
     last = applied
   }
@@ -90,16 +90,16 @@ pub fn trim_never_builds_up(settings: Settings, cycles: [(Duty, Milliamps)]) -> 
   claim result
 
   var trimmed = Compensator(settings) catch _ { return false }
-  var plain = Compensator(Settings { ..settings, trim: 0 }) catch _ { return false }
+  var untrimmed = Compensator(Settings { ..settings, trim: 0 }) catch _ { return false }
   for (command, reading) in cycles {
-    invariant trimmed.direction == plain.direction
+    invariant trimmed.direction == untrimmed.direction
     invariant min(settings.trim, 0)
-      <= plain.correction - trimmed.correction
+      <= untrimmed.correction - trimmed.correction
       <= max(settings.trim, 0)
 
-    moved = Int(trimmed.correct(command, reading)) - plain.correct(command, reading)
+    moved = Int(trimmed.correct(command, reading)) - untrimmed.correct(command, reading)
     if moved.abs() > settings.trim.abs() { return false }
-    if trimmed.direction != plain.direction { return false }
+    if trimmed.direction != untrimmed.direction { return false }
   }
 
   true

@@ -14,7 +14,7 @@ type Cycle { command: Command, current: Current?, is_timer_broken: Bool }
 type Model { period: Int, dead_time: Int, band: Int, trim: Int, sign: Int = 0, last_size: Int = 0 }
 
 // Searches for the tick that's nearest to the command, starting with those nearest to the midpoint.
-fn Model.untrimmed(self, command: Int) -> Int {
+fn Model.bare(self, command: Int) -> Int {
   ticks = List.filled_by(@period + 1, tick => Int(tick))
   ticks.min_by(
     tick => (
@@ -25,7 +25,7 @@ fn Model.untrimmed(self, command: Int) -> Int {
 }
 
 fn Model.uncorrected(self, command: Int) -> Int {
-  var tick = @untrimmed(command)
+  var tick = @bare(command)
   for _ in 0..@trim.abs() {
     if 0 <= tick + @trim.sign() <= @period { tick += @trim.sign() }
   }
@@ -47,10 +47,10 @@ fn Model.compare(edit self, command: Int, current: Int?) -> Int {
     }
   }
 
-  plain = @uncorrected(command)
-  while not (0 <= plain + @sign * size <= @period) { size -= 1 }
+  uncorrected = @uncorrected(command)
+  while not (0 <= uncorrected + @sign * size <= @period) { size -= 1 }
   @last_size = size
-  plain + @sign * size
+  uncorrected + @sign * size
 }
 
 test "the driver agrees with the model" (
