@@ -1,4 +1,4 @@
-const guess = Settings { period: 1000, dead_time: 5, band: 25 }
+import ./tests/helpers { guess }
 
 // Fits a test command of 20%, whose other four stages each read a steady value.
 fn fit_steady(zero: Counted, others: [Milliamps; 4]) -> Settings {

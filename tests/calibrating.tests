@@ -1,38 +1,16 @@
 // What a calibration writes, returns and leaves behind, with scripted readings.
 
 import hbridge {
-  CalibrationFailure, CalibrationPlan, CurrentSensor, Driver, Duty, Milliamps, PwmTimer, Settings,
+  CalibrationFailure, CalibrationPlan, CurrentSensor, Driver, Duty, PwmTimer, Settings,
 }
+import ./helpers { guess, plan, readings, run, script_steady, sensor, stage_compares, timer }
 
 with hbridge
 
-const timer: Path = "/dev/pwm0"
-const sensor: Path = "/dev/adc0"
-const guess = Settings { period: 1000, dead_time: 5, band: 25 }
-const plan = CalibrationPlan { command: 200_000, limit: 2000, count: 2, pause: 10ms }
-const all_six: List<u32> = [500, 550, 600, 450, 400, 500]
+const all_six = stage_compares + [500]
 
-// A motor with a dead time of 20, whose sensor reads 60 mA high.
+// What `readings` come to.
 const measured = Settings { period: 1000, dead_time: 20, band: 25, offset: 60 }
-
-const readings: List<Milliamps> = [400, 90, 58, 63]
-  + [300, 400, 418, 422]
-  + [900, 1000, 1020, 1020]
-  + [0, -200, -300, -300]
-  + [-700, -880, -900, -900]
-
-// Scripts a stage of four equal readings for each level.
-fn script_steady(levels: [Milliamps]) {
-  for level in levels { CurrentSensor.script(sensor, [level; 4]) }
-}
-
-// Runs a cycle for each command, in percent, with its reading, and returns what they wrote.
-fn run(edit driver: Driver, cycles: [(Int, Milliamps)]) -> List<u32> {
-  cycles.map(((percent, reading)) => {
-    CurrentSensor.script(sensor, [reading])
-    driver.step(Duty(percent * 10_000))
-  })
-}
 
 test "a calibration returns new settings, and the next step uses them" {
   var driver = Driver(timer, sensor, guess)
@@ -201,7 +179,7 @@ test "one spike in the first stage widens the band, and calibrating again doesn'
   var driver = Driver(timer, sensor, Settings { ..guess, dead_time: 20 })
   for (last, offset) in [(170, 1), (0, 0)] {
     CurrentSensor.script(sensor, List.filled(399, 0) + [last])
-    for level in [360, 960, -360, -960] { CurrentSensor.script(sensor, [level; 400]) }
+    script_steady([360, 960, -360, -960], count: 200)
     expect driver.calibrate(CalibrationPlan { ..plan, count: 200 })
       == Settings { period: 1000, dead_time: 20, band: 338, offset }
   }

@@ -1,24 +1,11 @@
 // Runs a calibration on the test's clock, under real deadlines and cancels.
 
-import hbridge {
-  CalibrationFailure, CalibrationPlan, CurrentSensor, Driver, Milliamps, PwmTimer, Settings,
-}
+import hbridge { CalibrationFailure, CurrentSensor, Driver, PwmTimer, Settings }
 import sim
 import tasks
+import ./helpers { guess, plan, readings, sensor, stage_compares, timer }
 
 with hbridge
-
-const timer: Path = "/dev/pwm0"
-const sensor: Path = "/dev/adc0"
-const guess = Settings { period: 1000, dead_time: 5, band: 25 }
-const plan = CalibrationPlan { command: 200_000, limit: 2000, count: 2, pause: 10ms }
-const stage_compares: List<u32> = [500, 550, 600, 450, 400]
-
-const readings: List<Milliamps> = [400, 90, 58, 63]
-  + [300, 400, 418, 422]
-  + [900, 1000, 1020, 1020]
-  + [0, -200, -300, -300]
-  + [-700, -880, -900, -900]
 
 table Interruption | failure: CalibrationFailure {
   deadline         | :timed_out

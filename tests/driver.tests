@@ -1,11 +1,8 @@
 import hbridge { CurrentSensor, DeadTimeTooLong, Driver, Duty, PwmTimer, Settings }
 import tasks
+import ./helpers { sensor, settings, timer }
 
 with hbridge
-
-const timer: Path = "/dev/pwm0"
-const sensor: Path = "/dev/adc0"
-const settings = Settings { period: 1000, dead_time: 20, band: 50 }
 
 // This is 100 ticks from the midpoint.
 const fifth: Duty = 200_000
@@ -22,8 +19,8 @@ test "each cycle reads one current and writes one corrected value" {
 }
 
 test "a step takes the offset from its reading" {
-  var high = Driver(timer, sensor, Settings { ..settings, band: 25, offset: 60 })
-  var low = Driver(timer, sensor, Settings { ..settings, band: 25, offset: -60 })
+  var high = Driver(timer, sensor, Settings { ..settings, offset: 60 })
+  var low = Driver(timer, sensor, Settings { ..settings, offset: -60 })
   CurrentSensor.script(sensor, [85, 86, 35, 34, Int.min_value(), Int.max_value()])
   for percent in [10, 10, 0, -10, 10] { _ = high.step(Duty(percent * 10_000)) }
   _ = low.step(100_000)
@@ -140,7 +137,7 @@ test "a canceled task can stop the motor, by itself or in a cleanup" {
 }
 
 test "a stop that fails leaves no correction to hold" {
-  var driver = Driver(timer, sensor, Settings { ..settings, band: 25 })
+  var driver = Driver(timer, sensor, settings)
   CurrentSensor.script(sensor, [300, 10])
   _ = driver.step(100_000)
   PwmTimer.set_broken(timer, true)
@@ -151,7 +148,7 @@ test "a stop that fails leaves no correction to hold" {
 }
 
 test "after another driver's stop, a driver still holds its correction" {
-  trimmed = Settings { ..settings, band: 25, trim: 3 }
+  trimmed = Settings { ..settings, trim: 3 }
   var driver = Driver(timer, sensor, trimmed), stopper = Driver(timer, sensor, trimmed)
   CurrentSensor.script(sensor, [300, 0])
   _ = driver.step(100_000)

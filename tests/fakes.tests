@@ -1,8 +1,7 @@
-import hbridge { CurrentSensor, Driver, PwmTimer, Settings }
+import hbridge { CurrentSensor, Driver, PwmTimer }
+import ./helpers { settings }
 
 with hbridge
-
-const settings = Settings { period: 1000, dead_time: 20, band: 25 }
 
 test "the fake timer records each device's writes in order" {
   expect PwmTimer.write_compare("/dev/pwm0", 7) == :done

@@ -3,11 +3,10 @@
 //
 // The test runner allocates to follow a port's call, so each test compares with the bare calls.
 
-import hbridge { CurrentSensor, Driver, Duty, PwmTimer, Settings }
+import hbridge { CurrentSensor, Driver, Duty, PwmTimer }
 import sim
 import tasks
-
-const settings = Settings { period: 1000, dead_time: 20, band: 50 }
+import ./helpers { sensor, settings, timer }
 
 fn each_reading() -> CurrentSensor.read_current {
   each(:milliamps(each(300, 0, -300)), :failed, :timed_out, :canceled, :malformed)
@@ -18,7 +17,7 @@ fn each_answer() -> PwmTimer.write_compare {
 }
 
 test "a step allocates nothing beyond its two port calls" {
-  var driver = Driver("/dev/pwm0", "/dev/adc0", settings)
+  var driver = Driver(timer, sensor, settings)
   command: Duty = each(-hbridge.full_duty, 0, 200_000)
   reading = each_reading()
   answer = each_answer()
@@ -54,7 +53,7 @@ fn allocated_within(deadline: Duration, work: fn()) -> Int {
 }
 
 test "a late step allocates nothing beyond its two port calls" {
-  var driver = Driver("/dev/pwm0", "/dev/adc0", settings)
+  var driver = Driver(timer, sensor, settings)
   deadline = each(0s, 1s)
   answer = each_answer()
   for _ in 0..2 { PwmTimer.write_compare.answer_next(answer) }
@@ -72,7 +71,7 @@ test "a late step allocates nothing beyond its two port calls" {
 }
 
 test "a stop allocates nothing beyond its port call" {
-  var driver = Driver("/dev/pwm0", "/dev/adc0", settings)
+  var driver = Driver(timer, sensor, settings)
   answer = each_answer()
   for _ in 0..2 { PwmTimer.write_compare.answer_next(answer) }
 

@@ -1,14 +1,11 @@
 // Runs the driver under real deadlines and cancels, which refuse every later wait in their task.
 
-import hbridge { Compensator, CurrentSensor, Driver, Duty, PwmTimer, Settings }
+import hbridge { Compensator, CurrentSensor, Driver, Duty, PwmTimer }
 import sim
 import tasks
+import ./helpers { sensor, settings, timer }
 
 with hbridge
-
-const timer: Path = "/dev/pwm0"
-const sensor: Path = "/dev/adc0"
-const settings = Settings { period: 1000, dead_time: 20, band: 50 }
 
 type SlowSensor { delay: Duration }
 

@@ -1,39 +1,26 @@
 // What the timer gets when a command opposes the current, in a reversal, while braking or under a
 // load.
 
-import hbridge {
-  Compensator, CurrentSensor, Direction, Driver, Duty, Milliamps, PwmTimer, Settings,
-}
+import hbridge { Compensator, CurrentSensor, Direction, Driver, Duty, PwmTimer }
+import ./helpers { run, sensor, settings, timer }
 
 with hbridge
-
-const timer: Path = "/dev/pwm0"
-const sensor: Path = "/dev/adc0"
-const settings = Settings { period: 1000, dead_time: 20, band: 25 }
-
-// Runs a cycle for each command, in percent, with its reading.
-fn run(edit driver: Driver, cycles: [(Int, Milliamps)]) {
-  for (percent, current) in cycles {
-    CurrentSensor.script(sensor, [current])
-    _ = driver.step(Duty(percent * 10_000))
-  }
-}
 
 test "a gentle reversal is uncorrected until the current has crossed the band" {
   var driver = Driver(timer, sensor, settings)
   for cycle in [(10, 300), (-8, 100), (-8, 20), (-8, -25)] {
-    run(edit driver, [cycle])
+    _ = run(edit driver, [cycle])
     expect driver.compensator.direction == :forward
   }
 
-  run(edit driver, [(-8, -26)])
+  _ = run(edit driver, [(-8, -26)])
   expect driver.compensator.direction == :reverse
   expect PwmTimer.written(timer) == [570, 480, 460, 460, 440]
 }
 
 test "a correction that a reversal dropped doesn't come back inside the band" {
   var driver = Driver(timer, sensor, settings)
-  run(edit driver, [(-10, -300), (3, -25), (-3, -25)])
+  _ = run(edit driver, [(-10, -300), (3, -25), (-3, -25)])
   expect driver.compensator.direction == :reverse
   expect PwmTimer.written(timer) == [430, 515, 485]
 }
@@ -46,7 +33,7 @@ test "braking's correction is dropped inside the band, by a driver and by a comp
 
   var driver = Driver(timer, sensor, settings), alone = Compensator(settings)
   for at, (percent, current) in [(20, 300), (6, -300), (6, -25), (6, 10), (6, 26), (6, 10)] {
-    run(edit driver, [(sign * percent, sign * current)])
+    _ = run(edit driver, [(sign * percent, sign * current)])
     expect PwmTimer.written(timer)[at] == written[at]
     expect alone.correct(Duty(sign * percent * 10_000), sign * current) == written[at]
     expect (driver.compensator.direction == braking) == (1 <= at <= 3)
@@ -56,33 +43,33 @@ test "braking's correction is dropped inside the band, by a driver and by a comp
 
 test "under a load that overruns the motor, the correction comes and goes" {
   var driver = Driver(timer, sensor, settings)
-  run(edit driver, [(30, 300), (30, -40), (30, -10), (30, -26), (-2, -10), (2, -10), (-2, -10)])
+  _ = run(edit driver, [(30, 300), (30, -40), (30, -10), (30, -26), (-2, -10), (2, -10), (-2, -10)])
   expect PwmTimer.written(timer) == [670, 630, 650, 630, 470, 510, 490]
 }
 
 test "a reversal isn't resisted after noise at the band's edge, or after a stop" {
   var driver = Driver(timer, sensor, settings)
-  run(edit driver, [(10, 300), (-8, 20), (-8, 30), (-8, 20)])
+  _ = run(edit driver, [(10, 300), (-8, 20), (-8, 30), (-8, 20)])
   driver.stop()
-  run(edit driver, [(-8, 30), (-8, 20)])
+  _ = run(edit driver, [(-8, 30), (-8, 20)])
   expect PwmTimer.written(timer) == [570, 460, 480, 460, 500, 480, 460]
 }
 
 test "an opposing command is uncorrected inside the band after a failed read" {
   var driver = Driver(timer, sensor, settings)
-  run(edit driver, [(-10, 300)])
+  _ = run(edit driver, [(-10, 300)])
   CurrentSensor.script_failure(sensor)
   expect driver.step(100_000) fails :sensor(:failed)
-  run(edit driver, [(-10, 300), (-10, 10)])
+  _ = run(edit driver, [(-10, 300), (-10, 10)])
   expect PwmTimer.written(timer) == [470, 550, 470, 450]
 }
 
 test "an opposing command is uncorrected inside the band after a failed write" {
   var driver = Driver(timer, sensor, settings)
-  run(edit driver, [(-10, 300)])
+  _ = run(edit driver, [(-10, 300)])
   PwmTimer.set_broken(timer, true)
   expect run(edit driver, [(10, 300)]) fails :timer(:failed)
   PwmTimer.set_broken(timer, false)
-  run(edit driver, [(-10, 300), (-10, 10)])
+  _ = run(edit driver, [(-10, 300), (-10, 10)])
   expect PwmTimer.written(timer) == [470, 470, 450]
 }
