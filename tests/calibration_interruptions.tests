@@ -3,30 +3,30 @@
 import hbridge { CalibrationFailure, CurrentSensor, Driver, PwmTimer, Settings }
 import sim
 import tasks
-import ./helpers { guess, plan, readings, sensor, stage_compares, timer }
+import ./helpers {
+  Interruption, Slowness, SlowSensor, SlowTimer, guess, interrupt, plan, readings, sensor,
+  stage_compares, timer,
+}
 
 with hbridge
 
-table Interruption | failure: CalibrationFailure {
-  deadline         | :timed_out
-  cancel           | :canceled
+fn Interruption.failure(self) -> CalibrationFailure {
+  if self is :deadline { :timed_out } else { :canceled }
 }
 
 // Calibrates with an interruption after some time, and returns why it failed.
-fn interrupted(
+fn failure_after(
   edit driver: Driver,
   interruption: Interruption,
   time: Duration,
 ) -> CalibrationFailure? {
   sim.set_max_delay(0ms)
-  _ = match interruption {
-    :deadline => tasks.limit_waits(time, () => driver.calibrate(plan))
-    :cancel => tasks.cancel_when(() => driver.calibrate(plan), () => { _ = tasks.sleep(time) })
-  } catch failure {
-    return failure
-  }
+  var reported: CalibrationFailure? = none
+  interrupt(interruption, time, () => {
+    _ = driver.calibrate(plan) catch failure { reported = failure }
+  })
 
-  none
+  reported
 }
 
 test "a calibration pauses before each reading, and nowhere else" {
@@ -46,7 +46,7 @@ test "a cancel or a deadline during any pause ends it at once, with the midpoint
   CurrentSensor.script(sensor, readings)
 
   start = Clock.monotonic()
-  expect interrupted(edit driver, interruption, time) == some(interruption.failure)
+  expect failure_after(edit driver, interruption, time) == some(interruption.failure())
   expect Clock.monotonic() - start == time
   expect CurrentSensor.read_current.calls.size == pauses
   expect PwmTimer.written(timer) == stage_compares[..pauses / 4 + 1] + [500]
@@ -56,57 +56,28 @@ test "a cancel or a deadline during any pause ends it at once, with the midpoint
 test "after 95 ms, the timer has had three stages and then the midpoint" {
   var driver = Driver(timer, sensor, guess)
   CurrentSensor.script(sensor, readings)
-  expect interrupted(edit driver, each(Interruption.all), 95ms) is not none
+  expect failure_after(edit driver, each(Interruption.all), 95ms) is not none
   expect PwmTimer.written(timer) == [500, 550, 600, 500]
 }
 
 test "with no time at all, no stage starts and the motor is still stopped" {
   var driver = Driver(timer, sensor, guess)
-  expect interrupted(edit driver, :deadline, 0s) == some(:timed_out)
+  expect failure_after(edit driver, :deadline, 0s) == some(:timed_out)
   expect PwmTimer.written(timer) == [500]
-}
-
-// One of its calls takes a second. If that's interrupted, it answers as usual if it's stubborn.
-type SlowBoard {
-  slow_read: Int? = none,
-  slow_write: Int? = none,
-  is_stubborn: Bool,
-  reads: Int = 0,
-  written: List<u32> = [],
-}
-
-fn SlowBoard.finishes(self) -> Bool {
-  if not @is_stubborn { return tasks.sleep(1s) is :woke }
-  _ = tasks.uncanceled(forever, () => tasks.sleep(1s))
-  true
-}
-
-SlowBoard is CurrentSensor {
-  fn read_current(edit self, _device: Path) -> CurrentSensor.read_current {
-    if @slow_read == some(@reads) and not @finishes() { return :canceled }
-    @reads += 1
-    :milliamps(readings[@reads - 1])
-  }
-}
-
-SlowBoard is PwmTimer {
-  fn write_compare(edit self, _device: Path, compare: u32) -> PwmTimer.write_compare {
-    @written.push(compare)
-    if @slow_write == some(@written.size - 1) and not @finishes() { :canceled } else { :done }
-  }
 }
 
 test "an interruption during any read starts no further stage, even if the reading comes" {
   interruption = each(Interruption.all)
   slow = each(0..20)
   var driver = Driver(timer, sensor, guess)
-  var board = SlowBoard { slow_read: slow, is_stubborn: each(false, true) }
-  with PwmTimer, CurrentSensor = edit board {
-    expect interrupted(edit driver, interruption, 500ms) == some(interruption.failure)
+  slowness = Slowness { delay: 1s, reaction: each(:gives_up, :carries_on), only_call: slow }
+  var slow_sensor = SlowSensor { slowness, answers: readings.map(reading => :milliamps(reading)) }
+  with CurrentSensor = edit slow_sensor {
+    expect failure_after(edit driver, interruption, 500ms) == some(interruption.failure())
   }
 
-  expect board.reads == if board.is_stubborn { slow + 1 } else { slow }
-  expect board.written == stage_compares[..slow / 4 + 1] + [500]
+  expect slow_sensor.answered == if slowness.reaction is :carries_on { slow + 1 } else { slow }
+  expect PwmTimer.written(timer) == stage_compares[..slow / 4 + 1] + [500]
   expect driver.compensator.settings == guess
 }
 
@@ -114,13 +85,15 @@ test "an interruption during any write fails it, even during the closing one" {
   interruption = each(Interruption.all)
   slow = each(0..6)
   var driver = Driver(timer, sensor, guess)
-  var board = SlowBoard { slow_write: slow, is_stubborn: each(false, true) }
-  with PwmTimer, CurrentSensor = edit board {
-    expect interrupted(edit driver, interruption, 500ms) == some(interruption.failure)
+  slowness = Slowness { delay: 1s, reaction: each(:gives_up, :carries_on), only_call: slow }
+  var slow_timer = SlowTimer { slowness }
+  CurrentSensor.script(sensor, readings)
+  with PwmTimer = edit slow_timer {
+    expect failure_after(edit driver, interruption, 500ms) == some(interruption.failure())
   }
 
-  expect board.reads == 4 * slow
-  expect board.written == stage_compares.first_items(slow + 1) + [500]
+  expect CurrentSensor.unread(sensor) == readings.size - 4 * slow
+  expect slow_timer.sent == stage_compares.first_items(slow + 1) + [500]
   expect driver.compensator.settings == guess
 }
 
@@ -136,7 +109,7 @@ test "if the closing write is cut short after an interruption, the timer is stil
   var driver = Driver(timer, sensor, guess)
   cause = each(hbridge.Cause.timed_out, :canceled)
   PwmTimer.write_compare.answer_next(if cause is :timed_out { :timed_out } else { :canceled })
-  expect interrupted(edit driver, :deadline, 0s) == some(:timer(cause))
+  expect failure_after(edit driver, :deadline, 0s) == some(:timer(cause))
 }
 
 fn calibrate_motor(own_timer: Path, own_sensor: Path) -> Settings {

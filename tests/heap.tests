@@ -6,21 +6,15 @@
 import hbridge { CurrentSensor, Driver, Duty, PwmTimer }
 import sim
 import tasks
-import ./helpers { sensor, settings, timer }
-
-fn each_reading() -> CurrentSensor.read_current {
-  each(:milliamps(each(300, 0, -300)), :failed, :timed_out, :canceled, :malformed)
-}
-
-fn each_answer() -> PwmTimer.write_compare {
-  each(:done, :failed, :timed_out, :canceled, :malformed)
+import ./helpers {
+  Slowness, SlowSensor, each_sensor_answer, each_timer_answer, sensor, settings, timer,
 }
 
 test "a step allocates nothing beyond its two port calls" {
   var driver = Driver(timer, sensor, settings)
   command: Duty = each(-hbridge.full_duty, 0, 200_000)
-  reading = each_reading()
-  answer = each_answer()
+  reading = each_sensor_answer([300, 0, -300])
+  answer = each_timer_answer()
   for _ in 0..2 {
     CurrentSensor.read_current.answer_next(reading)
     PwmTimer.write_compare.answer_next(answer)
@@ -38,16 +32,6 @@ test "a step allocates nothing beyond its two port calls" {
   expect stepping == bare
 }
 
-// Answers only once its task has been interrupted.
-type LateSensor { answer: CurrentSensor.read_current }
-
-LateSensor is CurrentSensor {
-  fn read_current(self, _device: Path) -> CurrentSensor.read_current {
-    _ = tasks.sleep(1h)
-    @answer
-  }
-}
-
 fn allocated_within(deadline: Duration, work: fn()) -> Int {
   tasks.limit_waits(deadline, () => sim.bytes_allocated(work))
 }
@@ -55,10 +39,12 @@ fn allocated_within(deadline: Duration, work: fn()) -> Int {
 test "a late step allocates nothing beyond its two port calls" {
   var driver = Driver(timer, sensor, settings)
   deadline = each(0s, 1s)
-  answer = each_answer()
+  answer = each_timer_answer()
   for _ in 0..2 { PwmTimer.write_compare.answer_next(answer) }
 
-  with CurrentSensor = LateSensor { answer: each_reading() } {
+  // It answers only once the deadline has passed.
+  slowness = Slowness { delay: 1h, reaction: :hurries }
+  with CurrentSensor = SlowSensor { slowness, answers: [each_sensor_answer([300, 0, -300])] } {
     bare = allocated_within(deadline, () => { _ = CurrentSensor.read_current(driver.sensor) })
       + sim.bytes_allocated(() => { _ = PwmTimer.write_compare(driver.timer, 0) })
 
@@ -72,7 +58,7 @@ test "a late step allocates nothing beyond its two port calls" {
 
 test "a stop allocates nothing beyond its port call" {
   var driver = Driver(timer, sensor, settings)
-  answer = each_answer()
+  answer = each_timer_answer()
   for _ in 0..2 { PwmTimer.write_compare.answer_next(answer) }
 
   bare = sim.bytes_allocated(() => { _ = PwmTimer.write_compare(driver.timer, 0) })

@@ -1,6 +1,7 @@
-// What the tests share: the usual motor, its calibration, and ways to script its sensor.
+// What the tests share: the usual motor and its calibration, slow devices, and interruptions.
 
-import hbridge { CalibrationPlan, CurrentSensor, Driver, Duty, Milliamps, Settings }
+import hbridge { CalibrationPlan, CurrentSensor, Driver, Duty, Milliamps, PwmTimer, Settings }
+import tasks
 
 with hbridge
 
@@ -33,4 +34,71 @@ pub fn run(edit driver: Driver, cycles: [(Int, Milliamps)]) -> List<u32> {
     CurrentSensor.script(sensor, [reading])
     driver.step(Duty(percent * 10_000))
   })
+}
+
+pub fn each_sensor_answer(currents: [Milliamps] = [300]) -> CurrentSensor.read_current {
+  each(:milliamps(each(currents)), :failed, :timed_out, :canceled, :malformed)
+}
+
+pub fn each_timer_answer() -> PwmTimer.write_compare {
+  each(:done, :failed, :timed_out, :canceled, :malformed)
+}
+
+// What a slow device does if its task is interrupted while it waits.
+pub type Reaction =
+  | gives_up    // It answers `:canceled` at once.
+  | hurries     // It gives its usual answer at once.
+  | carries_on  // It gives its usual answer after the whole delay.
+
+pub data Slowness {
+  delay: Duration,
+  reaction: Reaction = :gives_up,
+  only_call: Int? = none,  // The one call that's slow, counting from 0. Otherwise they all are.
+}
+
+// Holds up a call, and returns false if the device gives up on it.
+fn Slowness.wait(self, call: Int) -> Bool {
+  if @only_call is some(slow) and slow != call { return true }
+  if @reaction is :carries_on {
+    return tasks.uncanceled(forever, () => tasks.sleep(@delay)) is :woke
+  }
+
+  tasks.sleep(@delay) is :woke or @reaction is :hurries
+}
+
+// Gives its answers in turn, and then starts again.
+pub data SlowSensor {
+  slowness: Slowness,
+  answers: List<CurrentSensor.read_current> = [:milliamps(300)],
+  answered: Int = 0,
+}
+
+pub SlowSensor is CurrentSensor {
+  fn read_current(edit self, _device: Path) -> CurrentSensor.read_current {
+    if not @slowness.wait(@answered) { return :canceled }
+    @answered += 1
+    @answers[(@answered - 1) % @answers.size]
+  }
+}
+
+// Records every value that it's sent, even if it then gives up.
+pub data SlowTimer { slowness: Slowness, sent: List<u32> = [] }
+
+pub SlowTimer is PwmTimer {
+  fn write_compare(edit self, _device: Path, compare: u32) -> PwmTimer.write_compare {
+    @sent.push(compare)
+    if @slowness.wait(@sent.size - 1) { :done } else { :canceled }
+  }
+}
+
+// The last two both cancel the work.
+pub type Interruption = deadline | cancel | lost_race
+
+// Runs the work, and interrupts it after some time.
+pub fn interrupt(interruption: Interruption, time: Duration, work: fn()) {
+  match interruption {
+    :deadline => tasks.limit_waits(time, work)
+    :cancel => tasks.cancel_when(work, () => { _ = tasks.sleep(time) })
+    :lost_race => { _ = tasks.race(work, () => tasks.sleep(time)) }
+  }
 }
