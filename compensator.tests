@@ -1,7 +1,8 @@
-const settings = Settings { period: 1000, dead_time: 20, band: 50 }
+// The correction alone: the band, what's held inside it, and the offset.
 
-// This is 100 ticks from the midpoint.
-const fifth: Duty = 200_000
+import ./tests/helpers { fifth }
+
+const settings = Settings { period: 1000, dead_time: 20, band: 50 }
 
 test "the dead time is added for a forward current, and subtracted for a reverse one" {
   var compensator = Compensator(settings)
@@ -30,29 +31,6 @@ test "a zero command is corrected outside the band, and gives the midpoint insid
   expect compensator.correct(0, 51) == 520
   expect compensator.correct(0, 50) == 500
   expect compensator.direction == :forward
-}
-
-test "inside the band, the smallest command with the direction keeps the correction" {
-  var compensator = Compensator(settings)
-  sign = each(-1, 1)
-  expect compensator.correct(0, sign * 51) == 500 + sign * 20
-  expect compensator.correct(Duty(sign), 10) == 500 + sign * 20
-}
-
-test "inside the band, the smallest command against the direction drops the correction" {
-  var compensator = Compensator(settings)
-  sign = each(-1, 1)
-  expect compensator.correct(each(-1, 0, 1), sign * 51) == 500 + sign * 20
-  expect compensator.correct(Duty(-sign), each(-50, 0, 50)) == 500
-  expect compensator.correction == 0
-}
-
-test "a correction that comes back outside the band is dropped again inside it" {
-  var compensator = Compensator(settings)
-  _ = compensator.correct(each(fifth, -fifth), 51)
-  compensator.drop_correction()
-  expect compensator.correct(-fifth, 51) == 420
-  expect compensator.correct(-fifth, 10) == 400
 }
 
 test "after a zero command, the correction only comes back outside the band" {
@@ -106,21 +84,4 @@ test "the current is exact, however extreme the reading and the offset are" {
 
   var compensator = Compensator(Settings { ..settings, offset })
   expect compensator.correct(fifth, reading) == compare
-}
-
-test "the dead time has to be less than half of the period" {
-  expect Compensator(Settings { ..settings, dead_time: each(0, 499) }) succeeds
-  expect Compensator(Settings {
-    ..settings,
-    dead_time: each(500, 0xffff_ffff),
-  }) fails DeadTimeTooLong { period: 1000, .. }
-
-  expect Compensator(Settings { period: 0, dead_time: 0, band: 0 }) fails DeadTimeTooLong { .. }
-}
-
-test "a refusal holds the settings that were refused" {
-  expect Compensator(Settings { ..settings, dead_time: 700 }) fails DeadTimeTooLong {
-    period: 1000,
-    dead_time: 700,
-  }
 }

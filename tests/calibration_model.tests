@@ -1,5 +1,5 @@
-// Runs a calibration beside a plain model, which is written from the ticket. It shares only the
-// uncorrected compare values, which model.tests checks.
+// Runs a calibration beside a plain model, which is written from the rules in README.md and
+// NOTES.md. It shares only the bare compare values, which model.tests checks.
 
 import hbridge {
   CalibrationFailure, CalibrationPlan, Compensator, CurrentSensor, Driver, Duty, PwmTimer, Settings,

@@ -1,3 +1,5 @@
+// The fake timer and sensor that the package ships for its users' tests.
+
 import hbridge { CurrentSensor, Driver, PwmTimer }
 import ./helpers { settings }
 

@@ -9,6 +9,9 @@ pub const timer: Path = "/dev/pwm0"
 pub const sensor: Path = "/dev/adc0"
 pub const settings = Settings { period: 1000, dead_time: 20, band: 25 }
 
+// This is 100 ticks from the midpoint.
+pub const fifth: Duty = 200_000
+
 // What a calibration starts from, before it has found the dead time.
 pub const guess = Settings { ..settings, dead_time: 5 }
 pub const plan = CalibrationPlan { command: 200_000, limit: 2000, count: 2, pause: 10ms }

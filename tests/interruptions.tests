@@ -165,3 +165,18 @@ test "a stop is refused 5 s after an interruption, unless it's given a new time 
 
   expect PwmTimer.written(timer) == [500]
 }
+
+test "a canceled task can stop the motor, by itself or in a cleanup" {
+  _ = tasks.race(
+    () => { _ = tasks.sleep(1ms) },
+    () => {
+      var driver = Driver(timer, sensor, settings)
+      expect tasks.sleep(1h) == :canceled
+      driver.stop()
+      expect PwmTimer.written(timer) == [500]
+      as_cleanup(() => driver.stop())
+    },
+  )
+
+  expect PwmTimer.written(timer) == [500, 500]
+}

@@ -2,7 +2,7 @@
 // load.
 
 import hbridge { Compensator, CurrentSensor, Direction, Driver, Duty, PwmTimer }
-import ./helpers { run, sensor, settings, timer }
+import ./helpers { fifth, run, sensor, settings, timer }
 
 with hbridge
 
@@ -72,4 +72,27 @@ test "an opposing command is uncorrected inside the band after a failed write" {
   PwmTimer.set_broken(timer, false)
   _ = run(edit driver, [(-10, 300), (-10, 10)])
   expect PwmTimer.written(timer) == [470, 470, 450]
+}
+
+test "inside the band, the smallest command with the direction keeps the correction" {
+  var compensator = Compensator(settings)
+  sign = each(-1, 1)
+  expect compensator.correct(0, sign * 26) == 500 + sign * 20
+  expect compensator.correct(Duty(sign), 10) == 500 + sign * 20
+}
+
+test "inside the band, the smallest command against the direction drops the correction" {
+  var compensator = Compensator(settings)
+  sign = each(-1, 1)
+  expect compensator.correct(each(-1, 0, 1), sign * 26) == 500 + sign * 20
+  expect compensator.correct(Duty(-sign), each(-25, 0, 25)) == 500
+  expect compensator.correction == 0
+}
+
+test "a correction that comes back outside the band is dropped again inside it" {
+  var compensator = Compensator(settings)
+  _ = compensator.correct(each(fifth, -fifth), 26)
+  compensator.drop_correction()
+  expect compensator.correct(-fifth, 26) == 420
+  expect compensator.correct(-fifth, 10) == 400
 }

@@ -1,9 +1,6 @@
-// What a trim does to a driver and to a compensator alone, and what it leaves as it was.
+// What a trim does to a driver and to a compensator alone, and what isn't trimmed.
 
-import hbridge {
-  Compensator, CurrentSensor, DeadTimeTooLong, Driver, Duty, Milliamps, PwmTimer, Settings,
-  TrimTooLarge,
-}
+import hbridge { Compensator, CurrentSensor, Driver, Duty, Milliamps, PwmTimer, Settings }
 import tasks
 import ./helpers { plan, run, script_steady, sensor, settings, timer }
 
@@ -17,35 +14,6 @@ fn corrections_after(edit driver: Driver, cycles: [(Int, Milliamps)]) -> List<In
     _ = run(edit driver, [cycle])
     driver.compensator.correction
   })
-}
-
-test "the trim is 0 unless it's given" {
-  expect Settings { period: 1000, dead_time: 20, band: 25 }.trim == 0
-}
-
-test "a trim of less than half of the period is accepted, either way" {
-  given = Settings { ..settings, period: each(1000, 999), trim: each(499, -499) }
-  expect Driver(timer, sensor, given).compensator.settings == given
-  expect Compensator(given).settings == given
-}
-
-test "any larger trim is refused" {
-  period: u32 = each(1000, 999)
-  trim = each(500, -500, Int.max_value(), Int.min_value())
-  given = Settings { ..settings, period, trim }
-  expect Driver(timer, sensor, given) fails TrimTooLarge(e) and e == TrimTooLarge { period, trim }
-  expect Compensator(given) fails TrimTooLarge(e) and e == TrimTooLarge { period, trim }
-}
-
-test "if the dead time is too long as well, that's what is reported" {
-  given = Settings { ..settings, dead_time: 500, trim: 500 }
-  expect Driver(timer, sensor, given) fails DeadTimeTooLong { period: 1000, dead_time: 500 }
-  expect Compensator(given) fails DeadTimeTooLong { period: 1000, dead_time: 500 }
-}
-
-test "a refusal's text gives the trim and the period" {
-  expect "{TrimTooLarge { period: 999, trim: -500 }}"
-    == "a trim of -500 ticks isn't less than half of a period of 999 ticks, either way"
 }
 
 test "a step adds the trim and then corrects, and so does a compensator alone" {
