@@ -2,45 +2,11 @@
 // the correction and with it. Then it calibrates a driver whose settings were guessed.
 
 import hbridge { CalibrationPlan, CurrentSensor, Driver, Duty, Milliamps, PwmTimer, Settings }
-
-const board = Settings { period: 1000, dead_time: 20, band: 25 }
-const supply_volts = 12.0
-const winding_ohms = 2.0
-
-// Below this current, the ripple crosses zero in each period and the dead time's effect fades.
-const ripple_amps = 0.02
+import ./bench { Bench, board, supply_volts }
 
 // This sensor reads high, and the guess allows for none of that. Its dead time is too long as well.
 const high_by: Milliamps = 30
 const guess = Settings { ..board, dead_time: 23 }
-
-// A bridge and a motor whose shaft is held still. Each read first runs it for one cycle, so it
-// needs no real time to settle.
-type Bench {
-  offset: Milliamps,
-  dead_time: u32 = board.dead_time,
-  compare: u32 = board.period / 2,
-  volts: F64 = 0.0,
-  amps: F64 = 0.0,
-}
-
-Bench is PwmTimer {
-  fn write_compare(edit self, _device: Path, compare: u32) -> PwmTimer.write_compare {
-    @compare = compare
-    :done
-  }
-}
-
-Bench is CurrentSensor {
-  fn read_current(edit self, _device: Path) -> CurrentSensor.read_current {
-    lost_ticks = F64(@dead_time) * (@amps / ripple_amps).clamp(-1.0, 1.0)
-    @volts = supply_volts * (2.0 * (F64(@compare) - lost_ticks) / F64(board.period) - 1.0)
-
-    // The winding's inductance lets the current move only part of the way in a cycle.
-    @amps += 0.05 * (@volts / winding_ohms - @amps)
-    :milliamps((@amps * 1000.0 + F64(@offset)).round().to_int() else return :failed)
-  }
-}
 
 // Holds each command until the current has settled, and returns the voltage at the end.
 fn settled_volts(settings: Settings, commands: [Duty], offset: Milliamps = 0) -> F64 {
