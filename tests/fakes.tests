@@ -77,6 +77,17 @@ test "a folder may end in a slash" {
   expect PwmTimer.written("/sys/class/motor/compare") == [1000]
 }
 
+fn path_from_data(name: Str) -> Path { "/dev/{name}" }
+
+test "all invalid paths are one device, which accepts writes" {
+  (path, other) = (path_from_data("pwm/0"), path_from_data("pwm/1"))
+  expect not path.is_valid() and not other.is_valid()
+  expect PwmTimer.write_compare(path, 7) == :done
+  expect PwmTimer.written(other) == [7]
+  CurrentSensor.script(path, [1])
+  expect CurrentSensor.read_current(other) == :milliamps(1)
+}
+
 // There are few names, so that two paths often lead to the same device.
 type Start = root | here | written | numbered
 type Step = slash | dot | up | written | numbered | other

@@ -23,13 +23,13 @@ LeaningBench is CurrentSensor {
   }
 }
 
-// Holds 6%, -6% and zero in turn, and returns the voltage that each settles at.
-fn leaning_volts(trim: Int) -> List<Text> {
+// Holds each command, in percent, and returns the voltage that each settles at.
+fn leaning_volts(trim: Int, percents: [Int]) -> List<Text> {
   var leaning = LeaningBench {}
   var driver = Driver(timer, sensor, Settings { ..board, trim })
-  [60_000, -60_000, 0].map(command => {
+  percents.map(percent => {
     with PwmTimer, CurrentSensor = edit leaning {
-      for _ in 0..200 { _ = driver.step(Duty(command)) }
+      for _ in 0..200 { _ = driver.step(Duty(percent * 10_000)) }
     }
 
     leaning.bench.volts.to_fixed(2)
@@ -37,8 +37,12 @@ fn leaning_volts(trim: Int) -> List<Text> {
 }
 
 test "a motor that's weaker forward is evened out by raising the trim" {
-  expect leaning_volts(0) == ["0.65", "-0.79", "-0.07"]
-  expect leaning_volts(3) == ["0.72", "-0.72", "-0.01"]
+  expect leaning_volts(0, [6, -6, 0]) == ["0.65", "-0.79", "-0.07"]
+  expect leaning_volts(3, [6, -6, 0]) == ["0.72", "-0.72", "-0.01"]
+}
+
+test "too large a trim keeps the motor powered at a zero command" {
+  expect leaning_volts(25, [6, 0])[1] == "0.53"
 }
 
 test "calibrating takes a lean for the sensor's offset, even with the right trim" {
@@ -107,4 +111,26 @@ test "a small command straight after a calibration ends as it does from rest" {
   }
 
   expect bench.output() == "550 and 0.72 V"
+}
+
+test "after braking, as from rest, a command that leaves the current in the band gets no help" {
+  expect turning_output([3]) == "515 and 0.03 V"
+  expect turning_output([20, 3]) == "515 and 0.03 V"
+}
+
+test "one fault slows a motor for good, if its load keeps the current inside the band" {
+  var turning = TurningBench { friction_amps: 0.02 }, driver = Driver(timer, sensor, board)
+  with PwmTimer, CurrentSensor = edit turning {
+    for _ in 0..5000 { _ = driver.step(60_000) }
+  }
+
+  expect turning.bench.output() == "550 and 0.72 V"
+
+  with PwmTimer, CurrentSensor = edit turning {
+    CurrentSensor.read_current.answer_next(:failed)
+    expect driver.step(60_000) fails :sensor(:failed)
+    for _ in 0..5000 { _ = driver.step(60_000) }
+  }
+
+  expect turning.bench.output() == "530 and 0.25 V"
 }
