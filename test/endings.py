@@ -5,15 +5,15 @@ However one ends, it has either stopped the motor or said that it couldn't.
 """
 
 import itertools
+import shutil
 import signal
-import subprocess
-import time
 
-from user_program import EXAMPLES, expect, from_readme, new_program
+from motor_program import STALLED_MOTOR, finish, new_motor_program, swap_in, wait_for
+from user_program import expect
 
 # Holds up the first read or write, whichever the file `cue` names, until the script changes that
 # file or sends a signal. Otherwise it's the README's own Board.
-HELD_BOARD = """
+HELD_BOARD = """\
 type HeldBoard {}
 
 fn cue() -> Text { io.read_text("motor/cue", 32) catch _ { "" } }
@@ -46,79 +46,70 @@ SIGNALS = [signal.SIGINT, signal.SIGTERM, signal.SIGHUP]
 # the calibration, or a fault.
 ENDINGS = [*SIGNALS, "panic", "0", "5000", "not a number"]
 
-
-def start_as_a_shell_would():
-    for number in SIGNALS:
-        signal.signal(number, signal.SIG_DFL)
-
-
-def build(program, function):
-    main = EXAMPLES[0].replace("5s, run_motor)", f"5s, {function})") + "\n" + EXAMPLES[1]
-    for old, new in [
-        (from_readme(r"/sys/class/motor/compare"), "motor/timer/compare"),
-        (from_readme(r"/sys/class/motor/current"), "motor/current"),
-        (from_readme(r"creep\(edit driver, 1000\)"), "creep(edit driver, 3)"),
-        (from_readme(r"count: 100"), "count: 1"),
-        ("= Board {}", "= HeldBoard {}"),
-    ]:
-        main = main.replace(old, new)
-
-    program.write("src/main.stet", main + HELD_BOARD)
-    program.run("stet", "build")
+# An edit for each program, so that it soon ends by itself.
+SHORT = {
+    "run_motor": ("creep(edit driver, 1000)", "creep(edit driver, 3)"),
+    "calibrate_motor": ("count: 100", "count: 1"),
+}
 
 
-def check(program, function, call, ending, is_timer_gone):
-    motor = program.folder / "motor"
-    cue, sensor, timer = motor / "cue", motor / "current", motor / "timer/compare"
-    timer.parent.mkdir(parents=True, exist_ok=True)
-    sensor.write_text("0")
+def end_in_a_call(motor, call, ending, is_timer_gone):
+    cue = motor.sensor.with_name("cue")
     cue.write_text(call)
+    motor.sensor.write_text("0")
+    with motor.running() as process:
+        wait_for(cue, "held", f"the program never began a {call}")
+        motor.timer.write_text("600\n")
+        if is_timer_gone:
+            shutil.rmtree(motor.timer.parent)
 
-    with subprocess.Popen(
-        ["tmp/main"],
-        cwd=program.folder,
-        stderr=subprocess.PIPE,
-        text=True,
-        preexec_fn=start_as_a_shell_would,
-    ) as process:
-        try:
-            deadline = time.monotonic() + 30
-            while cue.read_text() != "held":
-                expect(time.monotonic() < deadline, f"{function} never began a {call}")
-                time.sleep(0.01)
-
-            timer.write_text("600\n")
-            if is_timer_gone:
-                timer.unlink()
-                timer.parent.rmdir()
-
-            if ending in SIGNALS:
-                process.send_signal(ending)
-            else:
-                sensor.write_text(ending)
-                (motor / "next").write_text(ending)
-                (motor / "next").replace(cue)
-
-            _, errors = process.communicate(timeout=60)
-        finally:
-            process.kill()
-
-    case = f"{function}, ended by {ending!r} in a {call},"
-    if is_timer_gone:
-        expect("couldn't write the timer" in errors, f"{case} hid a failed stop: {errors!r}")
-        expect(process.returncode != 0, f"{case} exited with 0 after a failed stop")
-    else:
-        expect(timer.read_text() == "500\n", f"{case} left the motor running")
-        expect("couldn't write" not in errors, f"{case} blamed a timer that worked: {errors}")
         if ending in SIGNALS:
-            expect(not errors, f"{case} wasn't quiet: {errors}")
-            expect(process.returncode == -ending, f"{case} exited with {process.returncode}")
+            process.send_signal(ending)
+        else:
+            motor.sensor.write_text(ending)
+            swap_in(cue, ending)
+
+        return finish(process)
 
 
-with new_program() as program:
-    manifest = (program.folder / "package.stet").read_text()
-    program.write("package.stet", manifest.replace("may run nothing", "may edit motor"))
-    for function in ["run_motor", "calibrate_motor"]:
-        build(program, function)
+def end_in_a_pause(motor, number, is_timer_gone):
+    motor.sensor.write_text("30")
+    with motor.running() as process:
+        wait_for(motor.timer, "600\n", "the third stage never started")
+        if is_timer_gone:
+            shutil.rmtree(motor.timer.parent)
+
+        process.send_signal(number)
+        return finish(process)
+
+
+def judge(motor, function, moment, ending, is_timer_gone, done):
+    case = f"{function}, ended by {ending!r} in a {moment}, gave {done}"
+    if is_timer_gone:
+        expect("couldn't write the timer" in done.stderr, f"a failed stop was hidden: {case}")
+        expect(done.returncode != 0, f"it exited with 0 after a failed stop: {case}")
+    else:
+        motor.expect_stopped(case)
+        expect("couldn't write" not in done.stderr, f"a timer that worked was blamed: {case}")
+
+    if ending in SIGNALS:
+        expect(not done.stdout, f"it went on after the signal: {case}")
+        expect(done.returncode == -ending, f"it didn't end by the signal: {case}")
+        if not is_timer_gone:
+            expect(not done.stderr, f"a clean stop wasn't quiet: {case}")
+        elif function == "calibrate_motor":
+            expect("that the motor has stopped" in done.stderr, f"it gave no warning: {case}")
+
+
+with new_motor_program() as motor:
+    held = [("= Board {}", "= HeldBoard {}"), ("fn main()", HELD_BOARD + "\nfn main()")]
+    for function, short in SHORT.items():
+        motor.build(function, short, *held)
         for case in itertools.product(["read", "write"], ENDINGS, [False, True]):
-            check(program, function, *case)
+            judge(motor, function, *case, end_in_a_call(motor, *case))
+
+    # With longer pauses, a calibration that's going well can't end before the signal arrives.
+    slow = ("count: 100, pause: 1ms", "count: 1, pause: 500ms")
+    motor.build("calibrate_motor", *STALLED_MOTOR, slow)
+    for case in itertools.product([signal.SIGINT, signal.SIGTERM], [False, True]):
+        judge(motor, "calibrate_motor", "pause", *case, end_in_a_pause(motor, *case))

@@ -23,12 +23,31 @@ def from_readme(pattern):
     return found[0]
 
 
+def example(words):
+    """Returns the one example in README.md that has these words."""
+    found = [text for text in EXAMPLES if words in text]
+    expect(len(found) == 1, f"README.md has {len(found)} examples with {words}, and not one")
+    return found[0]
+
+
+def edited(text, *edits):
+    """Makes each (old, new) replacement. One that matches nothing would test the wrong program."""
+    for old, new in edits:
+        expect(old in text, f"there's no {old} to replace in:\n{text}")
+        text = text.replace(old, new)
+    return text
+
+
 class Program:
     def __init__(self, folder):
         self.folder = folder
 
     def write(self, name, text):
         (self.folder / name).write_text(text)
+
+    def allow_editing(self, folder):
+        manifest = (self.folder / "package.stet").read_text()
+        self.write("package.stet", edited(manifest, ("may run nothing", f"may edit {folder}")))
 
     def run(self, *command, code=0):
         """Returns what the command printed. It has to exit with that code."""
