@@ -1,5 +1,5 @@
 #!/usr/bin/env python3
-"""Builds, tests and runs README.md's control loop, in a program that adds the package."""
+"""Builds, tests and runs README.md's examples, in a program that adds the package."""
 
 import os
 import re
@@ -9,12 +9,17 @@ from motor_program import ENDING_SIGNALS, finish, new_motor_program, swap_in, wa
 from user_program import EXAMPLES, edited, example, expect, from_readme, new_program
 
 # calibration.py tries the calibration.
-expect(len(EXAMPLES) == 3, f"README.md has {len(EXAMPLES)} examples, and the scripts try three")
+expect(len(EXAMPLES) == 4, f"README.md has {len(EXAMPLES)} examples, and the scripts try four")
 
 STEP = "driver.step(30_000)"
 
 # The examples are used exactly as they're printed.
 with new_program() as program:
+    program.write("src/main.stet", example("PretendBoard"))
+    printed = program.run(*from_readme(r"`(stet run .*?)`").split())
+    shown = from_readme(r"^```text\n([^`]*)```$")
+    expect(printed == shown, f"{printed}isn't what README.md shows for its first example")
+
     program.allow_editing(from_readme(r"`may edit (\S+)`"))
     program.write("src/main.stet", example("fn run_motor"))
     program.write("src/main.tests", example("with hbridge"))

@@ -63,7 +63,7 @@ def new_program():
     with tempfile.TemporaryDirectory() as name:
         work = pathlib.Path(name)
         (work / "hbridge").symlink_to(PACKAGE)
-        Program(work).run("stet", "new", "app", "tool", "empty")
+        Program(work).run(*from_readme(r"^    (stet new .*) && cd app$").split())
         program = Program(work / "app")
         program.run(*from_readme(r"^    (stet add .*)$").split())
         grant = from_readme(r"^    package lab/hbridge .*\n    (  may .*\n)")
