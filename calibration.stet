@@ -5,8 +5,7 @@
 
 part of hbridge
 
-import ./fitting { Counted, Stages }
-import ./plan { max_count }
+import ./fitting { Counted, Stages, max_count }
 
 // Measures the sensor's offset, the band and the dead time, while the shaft is held still. Returns
 // the new settings, which the driver uses from its next step. Unless the plan is refused, it ends
@@ -91,6 +90,11 @@ fn Driver.measure(edit self, plan: CalibrationPlan) -> Settings fails Calibratio
       and result.band >= start.band
   }
 
+  // A misfit is reported under its own name.
+  claim if fitting.fit failed :backward { fails :backward }
+  claim if fitting.fit failed :too_little_current { fails :too_little_current }
+  claim if fitting.fit failed :no_fit { fails :no_fit }
+
   // Rounding favors neither direction, so reverse reaches 0 just when forward reaches the period.
   if plan.command <= 0 or @compensator.bare(plan.command) == @compensator.settings.period {
     fail :bad_command
@@ -105,7 +109,13 @@ fn Driver.measure(edit self, plan: CalibrationPlan) -> Settings fails Calibratio
 
   @end_calibration()
   if interruption() is some(failure) { fail failure }
-  fitting.fit(@compensator.settings, plan.command, stages)
+  fitting.fit(@compensator.settings, plan.command, stages) catch misfit {
+    match misfit {
+      :backward => fail :backward
+      :too_little_current => fail :too_little_current
+      :no_fit => fail :no_fit
+    }
+  }
 }
 
 fn Driver.run_stages(edit self, plan: CalibrationPlan) -> Stages fails CalibrationFailure {

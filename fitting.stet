@@ -6,7 +6,11 @@
 
 import ./compensator { Milliamps, Settings }
 import ./duty { Duty }
-import ./plan { CalibrationFailure, max_count }
+
+pub const max_count = 1000
+
+// Why a calibration's readings give no settings.
+pub type Misfit = backward | too_little_current | no_fit
 
 // The readings that one stage counted.
 pub type Counted = List<Milliamps> where 1 <= it.size <= max_count
@@ -45,7 +49,7 @@ pub fn offset_of(zero: Counted) -> Milliamps {
 }
 
 // Returns the settings that the stages of a calibration with this test command call for.
-pub fn fit(settings: Settings, command: Duty, stages: Stages) -> Settings fails CalibrationFailure {
+pub fn fit(settings: Settings, command: Duty, stages: Stages) -> Settings fails Misfit {
   proved require command > 0 and settings.period > 0
 
   // The current limit sees to this, so a band that the current has cleared always fits in a u32.

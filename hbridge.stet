@@ -5,13 +5,11 @@ pub module
 
 must not panic
 
-part calibration
+part calibration, plan
 
 import tasks
 import ./compensator
 import ./duty
-import ./faults
-import ./plan
 
 pub const full_duty = duty.full_duty
 pub type Duty = duty.Duty
@@ -21,10 +19,6 @@ pub type Settings = compensator.Settings
 pub type DeadTimeTooLong = compensator.DeadTimeTooLong
 pub type TrimTooLarge = compensator.TrimTooLarge
 pub type Compensator = compensator.Compensator
-pub type Cause = faults.Cause
-pub type Fault = faults.Fault
-pub type CalibrationPlan = plan.CalibrationPlan
-pub type CalibrationFailure = plan.CalibrationFailure
 
 // The operations of these ports may wait, so that a provider can use a device file. They have no
 // `reads` or `writes` verbs, because a package that calls such an operation can only be added as
@@ -43,6 +37,23 @@ pub port CurrentSensor {
 
 // Only this method writes to a timer, and its callers prove that the value is within the period.
 claim never uses PwmTimer except [Driver.write]
+
+// Why a device didn't answer. The last three come from a wait that was interrupted, or that broke.
+pub type Cause = failed | timed_out | canceled | malformed
+
+// After a sensor fault, the command has been written uncorrected. After a timer fault, the timer
+// may still have its earlier value. If both devices fail, the timer's fault is the one that's
+// reported.
+pub type Fault = sensor(Cause) | timer(Cause)
+
+pub Fault is Shown {
+  fn text(self) -> Text {
+    match self {
+      :sensor(cause) => "couldn't read the motor's current ({cause}), so the duty is uncorrected"
+      :timer(cause) => "couldn't write the timer's compare value ({cause})"
+    }
+  }
+}
 
 // Drives one motor. It's unique because a copy wouldn't know what the original had since applied.
 pub unique type Driver {

@@ -1,9 +1,8 @@
 // What a calibration is asked to do, and the ways that it can fail.
 
-import ./duty { Duty }
-import ./faults { Cause }
+part of hbridge
 
-pub const max_count = 1000
+import ./fitting { max_count }
 
 pub data CalibrationPlan {
   command: Duty,  // The test command. It has to be positive, and mustn't write the whole period.
